@@ -1,0 +1,28 @@
+// What's recorded about a lot, which is one delivery of one grower's olives.
+
+// The sizes are generous choices, since the spec gives none.
+const max_name_size = 64
+const max_grower_size = 200
+
+// The operator chooses a lot's name, such as the number on its weighing ticket.
+pub type LotName = Text where is_lot_name(it)
+pub type Grower = Text where is_grower(it)
+
+// Where a lot's olives are.
+pub type Stage = waiting | crusher | malaxer | decanter | done
+
+pub data Lot { grower: Grower, stage: Stage }
+
+// A name can't begin with a dash, since replies use one for "no lot".
+fn is_lot_name(text: Str) -> Bool {
+  1 <= text.size <= max_name_size
+    and not text.starts_with("-")
+    and text.bytes.all(c => c.is_letter() or c.is_digit() or c == '-')
+}
+
+// Other clients are shown this text, so it mustn't be able to break a line or drive a terminal.
+fn is_grower(text: Str) -> Bool {
+  text.size <= max_grower_size
+    and not text.is_blank()
+    and text.char_list().all(c => not c.is_unsafe_to_print())
+}

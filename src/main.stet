@@ -1,0 +1,40 @@
+// olive-relay --listen HOST:PORT --data DIR
+//
+// Follows growers' olives through a mill. README.md has the protocol.
+import cli
+import net
+import system
+import tasks
+import server/listener
+import server/saved_state
+import ./mill { database }
+import ./talk
+
+// The folder has no default. With one, a start from the wrong place would find no records, and
+// every machine would look empty.
+data Options is cli.Cli {
+  listen: net.Address,  // where clients connect
+  data: cli.File,       // the folder that holds the mill's records
+}
+
+fn serve(address: net.Address) {
+  has_listened = listener.serve(
+    address.host,
+    address.port,
+    talk.options,
+    port => Console.line("listening on {address.line_with_port(port)}"),
+    connection => talk.handle_connection(edit connection),
+    talk.send_goodbye,
+  )
+  if not has_listened { tasks.quit(1) }
+}
+
+// The exit code is 2 for a bad setting, 3 if the records are in use, 4 if they're damaged, and 1
+// for any other failure.
+fn main() {
+  system.private_file_modes()  // so that this machine's other users can't read what it saves
+  options = cli.read<Options>("olive-relay")
+  with saved_state.Store = database.open_in(options.data.path()) {
+    database.upkeep().run(() => serve(options.listen))
+  }
+}

@@ -1,0 +1,43 @@
+// The wording of requests and replies, which README.md lists.
+import ./lots { Grower, Lot, LotName }
+import ./mill { Refusal }
+
+pub type Request = locate(name: LotName) | command(Command)
+
+// A request that changes the mill.
+pub type Command = register(name: LotName, grower: Grower)
+
+pub type BadLine = unknown_command | bad_arguments
+
+pub fn parse(line: [u8]) -> Request {
+  text = line.utf8() else fail BadLine.unknown_command
+  words = text.words().list()
+  match words[..] {
+    ["WHERE", name] => :locate(parse_lot_name(name))
+    ["REGISTER", name, _, ..] => :command(:register(parse_lot_name(name), parse_grower(words[2..])))
+    ["WHERE" | "REGISTER", ..] => fail BadLine.bad_arguments
+    else => fail BadLine.unknown_command
+  }
+}
+
+fn parse_lot_name(word: Str) -> LotName { LotName.of(word) else fail BadLine.bad_arguments }
+
+fn parse_grower(words: [Str]) -> Grower {
+  Grower.of(words.join(" ")) else fail BadLine.bad_arguments
+}
+
+// A grower comes last in a reply, because it may have spaces.
+pub fn location_reply(name: LotName, lot: Lot) -> Text { "OK {name} {lot.stage.name} {lot.grower}" }
+
+pub fn success_reply(command: Command) -> Text {
+  match command {
+    :register(name, _) => "OK registered {name}"
+  }
+}
+
+pub fn refusal_reply(refusal: Refusal) -> Text {
+  match refusal {
+    :exists(name, grower) => "ERR exists {name} {grower}"
+    :unknown_lot(name) => "ERR unknown_lot {name}"
+  }
+}
