@@ -1,4 +1,4 @@
-// What's recorded about a lot, which is one delivery of one grower's olives.
+// Lots, and the machines that they go through. A lot is one delivery of one grower's olives.
 
 // The sizes are generous choices, since the spec gives none.
 const max_name_size = 64
@@ -7,6 +7,8 @@ const max_grower_size = 200
 // The operator chooses a lot's name, such as the number on its weighing ticket.
 pub type LotName = Text where is_lot_name(it)
 pub type Grower = Text where is_grower(it)
+
+pub type Machine = crusher | malaxer | decanter
 
 // Where a lot's olives are.
 pub type Stage = waiting | crusher | malaxer | decanter | done

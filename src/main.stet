@@ -1,13 +1,15 @@
-// olive-relay --listen HOST:PORT --data DIR
+// TOKENS=operator:…,crusher:…,malaxer:…,decanter:… olive-relay --listen HOST:PORT --data DIR
 //
 // Follows growers' olives through a mill. README.md has the protocol.
 import cli
 import net
 import system
 import tasks
+import server/config
 import server/listener
 import server/saved_state
 import ./mill { database }
+import ./roles
 import ./talk
 
 // The folder has no default. With one, a start from the wrong place would find no records, and
@@ -17,13 +19,13 @@ data Options is cli.Cli {
   data: cli.File,       // the folder that holds the mill's records
 }
 
-fn serve(address: net.Address) {
+fn serve(address: net.Address, tokens: config.Tokens) {
   has_listened = listener.serve(
     address.host,
     address.port,
     talk.options,
     port => Console.line("listening on {address.line_with_port(port)}"),
-    connection => talk.handle_connection(edit connection),
+    connection => talk.handle_connection(edit connection, tokens),
     talk.send_goodbye,
   )
   if not has_listened { tasks.quit(1) }
@@ -34,7 +36,8 @@ fn serve(address: net.Address) {
 fn main() {
   system.private_file_modes()  // so that this machine's other users can't read what it saves
   options = cli.read<Options>("olive-relay")
+  tokens = roles.read_tokens()
   with saved_state.Store = database.open_in(options.data.path()) {
-    database.upkeep().run(() => serve(options.listen))
+    database.upkeep().run(() => serve(options.listen, tokens))
   }
 }

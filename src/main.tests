@@ -1,11 +1,44 @@
 // These tests run the real main on a simulated network, disk and clock.
-import server/scenarios { checkpoint, power_loss, send_sigterm, start, write_bytes }
+import server/scenarios { checkpoint, close, power_loss, send_sigterm, start, wait, write_bytes }
 
 with scenarios
 
-const arguments: List<Str> = ["--listen", "127.0.0.1:8090", "--data", "records"]
+const role_names: List<Str> = ["operator", "crusher", "malaxer", "decanter"]
 
-fn with_server(scenario: fn()) { scenarios.run(main, settings: arguments, scenario) }
+fn token_of(role: Str) -> Text { "secret-token-of-the-{role}" }
+
+fn settings_for(owners: [Str]) -> List<Text> {
+  tokens = owners.map(owner => "{owner}:{token_of(owner)}").join(",")
+  ["TOKENS={tokens}", "--listen", "127.0.0.1:8090", "--data", "records"]
+}
+
+// Starts the server, with a connection for each role that's signed in and named after it.
+fn with_server(scenario: fn()) {
+  settings = settings_for(role_names)
+  scenarios.run(main, settings: settings.map(setting => setting[..]), () => {
+    connect_roles()
+    scenario()
+  })
+}
+
+fn sign_in(connection: Str, role: Str) {
+  expect send(connection, "AUTH {token_of(role)}") == "OK {role}"
+}
+
+fn connect_roles() {
+  for role in role_names { sign_in(role, role) }
+}
+
+fn reconnect_roles() {
+  for role in role_names { close(role) }
+  connect_roles()
+}
+
+fn cut_power_and_restart() {
+  power_loss()
+  start([])
+  reconnect_roles()
+}
 
 // Sends a line on the named connection, which stays open. The reply is empty if none came.
 fn send(connection: Str, line: Str) -> Text {
@@ -20,14 +53,68 @@ test "a registered lot is waiting, and keeps its name through a power cut" {
     expect send("operator", "REGISTER A Ana Ruiz") == "OK registered A"
     expect send("grower", "WHERE A") == "OK A waiting Ana Ruiz"
 
-    power_loss()
-    start([])
-    expect send("operator-again", "REGISTER A Bruno") == "ERR exists A Ana Ruiz"
+    cut_power_and_restart()
+    expect send("operator", "REGISTER A Bruno") == "ERR exists A Ana Ruiz"
     expect send("grower-again", "WHERE A") == "OK A waiting Ana Ruiz"
   })
 }
 
+// ## Signing in
+
+test "only the operator registers lots" {
+  with_server(() => {
+    for client in ["grower", "crusher", "malaxer", "decanter"] {
+      expect send(client, "REGISTER A Ana") == "ERR not_allowed"
+    }
+
+    expect send("operator", "WHERE A") == "ERR unknown_lot A"
+  })
+}
+
+test "a wrong token closes the connection, even one that was signed in" {
+  with_server(() => {
+    reply = write_bytes(each("grower", "operator"), "AUTH operator\nREGISTER A Ana\n", 1s)
+    expect reply.bytes() == "ERR bad_token\n"
+    expect reply.is_closed()
+    expect send("crusher", "WHERE A") == "ERR unknown_lot A"
+  })
+}
+
+test "a role ends with its connection, or at the next sign-in" {
+  with_server(() => {
+    sign_in("operator", "crusher")
+    expect send("operator", "REGISTER A Ana") == "ERR not_allowed"
+
+    sign_in("operator", "operator")
+    close("operator")
+    expect send("operator", "REGISTER A Ana") == "ERR not_allowed"
+  })
+}
+
+test "the server doesn't start unless the tokens are for exactly the four roles" {
+  owners: List<Str> = each(
+    ["operator", "crusher", "malaxer"],
+    ["crusher", "malaxer", "decanter"],
+    ["operator", "crusher", "malaxer", "decanter", "press"],
+  )
+  settings = settings_for(owners)
+  scenarios.run(main, autostart: false, settings: settings.map(setting => setting[..]), () => {
+    since = checkpoint()
+    start([])
+    expect since.exit_codes() == [2]
+  })
+}
+
 // ## Connections
+
+test "a quiet station stays connected, and a quiet visitor doesn't" {
+  with_server(() => {
+    expect send("grower", "WHERE A") == "ERR unknown_lot A"
+    wait(12h, jumps: 10)
+    expect write_bytes("grower", "", 1s).is_closed()
+    expect send("malaxer", "WHERE A") == "ERR unknown_lot A"
+  })
+}
 
 test "bad arguments leave the connection open, and a line may end in CR LF" {
   with_server(() => {

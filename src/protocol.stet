@@ -2,7 +2,7 @@
 import ./lots { Grower, Lot, LotName }
 import ./mill { Refusal }
 
-pub type Request = locate(name: LotName) | command(Command)
+pub type Request = sign_in(token: Text) | locate(name: LotName) | command(Command)
 
 // A request that changes the mill.
 pub type Command = register(name: LotName, grower: Grower)
@@ -13,9 +13,10 @@ pub fn parse(line: [u8]) -> Request {
   text = line.utf8() else fail BadLine.unknown_command
   words = text.words().list()
   match words[..] {
+    ["AUTH", token] => :sign_in(token)
     ["WHERE", name] => :locate(parse_lot_name(name))
     ["REGISTER", name, _, ..] => :command(:register(parse_lot_name(name), parse_grower(words[2..])))
-    ["WHERE" | "REGISTER", ..] => fail BadLine.bad_arguments
+    ["AUTH" | "WHERE" | "REGISTER", ..] => fail BadLine.bad_arguments
     else => fail BadLine.unknown_command
   }
 }
@@ -37,6 +38,7 @@ pub fn success_reply(command: Command) -> Text {
 
 pub fn refusal_reply(refusal: Refusal) -> Text {
   match refusal {
+    :not_allowed => "ERR not_allowed"
     :exists(name, grower) => "ERR exists {name} {grower}"
     :unknown_lot(name) => "ERR unknown_lot {name}"
   }

@@ -2,29 +2,36 @@
 // what's on disk.
 import error
 import net
+import server/config
 import server/listener
 import server/rules
 import ./mill { database, Mill, Refusal }
 import ./protocol { BadLine, Command }
+import ./roles { Role, SignInFailure }
 
 const max_line_size = 1_024
+
+// A station has nothing to say while its machine works, or overnight.
+const signed_in_idle_timeout = 24h
 
 pub const options: listener.Options = listener.Options {
   request_read_timeout: 30s,
   shutdown_timeout: 4s,
 }
 
-pub fn handle_connection(edit connection: listener.Connection) {
+pub fn handle_connection(edit connection: listener.Connection, tokens: config.Tokens) {
+  var role = Role.visitor
   loop {
     connection.mark_idle()  // A shutdown doesn't wait for a connection that is between requests.
 
     // This fails if the connection drops in the middle of a line, so half a command is never run.
     line = connection.read_line(max_line_size)
-    reply = respond(line) catch e {
+    reply = respond(edit connection, edit role, line, tokens) catch e {
       match e {
         // The client may be speaking another protocol, so its later lines mustn't run as commands.
         BadLine(:unknown_command) => return connection.send("ERR unknown_command\n")
         BadLine(:bad_arguments) => "ERR bad_arguments"
+        SignInFailure(reason) => return connection.send("ERR {reason.name}\n")
         Refusal(refusal) => protocol.refusal_reply(refusal)
         error.Error(failure) => {
           Log.line("can't save a change: {failure}")
@@ -39,24 +46,34 @@ pub fn handle_connection(edit connection: listener.Connection) {
   }
 }
 
-fn respond(line: [u8]) -> Text {
+fn respond(
+  edit connection: listener.Connection,
+  edit role: Role,
+  line: [u8],
+  tokens: config.Tokens,
+) -> Text {
   match protocol.parse(line) {
+    :sign_in(token) => {
+      role = roles.sign_in(connection.socket, token, tokens)
+      connection.idle_timeout = signed_in_idle_timeout
+      "OK {role.name()}"
+    }
     :locate(name) => protocol.location_reply(name, database.state().lot(name))
     :command(command) => {
-      save(command)
+      save(role, command)
       protocol.success_reply(command)
     }
   }
 }
 
 // The store runs one change at a time, so nothing comes between a command's checks and its edits.
-fn save(command: Command) {
-  database.change(rules.no_caller(), (state, _) => apply(edit state, command))
+fn save(role: Role, command: Command) {
+  database.change(rules.no_caller(), (state, _) => apply(edit state, role, command))
 }
 
-fn apply(edit state: Mill, command: Command) {
+fn apply(edit state: Mill, role: Role, command: Command) {
   match command {
-    :register(name, grower) => state.register(name, grower)
+    :register(name, grower) => state.register(role, name, grower)
   }
 }
 
