@@ -8,12 +8,19 @@ const max_grower_size = 200
 pub type LotName = Text where is_lot_name(it)
 pub type Grower = Text where is_grower(it)
 
-pub type Machine = crusher | malaxer | decanter
-
-// Where a lot's olives are.
+// How far a lot has got. The cases are in the order that it goes through them.
 pub type Stage = waiting | crusher | malaxer | decanter | done
 
+// A machine takes lots that are at the stage `source`, and brings them to `stage`.
+pub table Machine | source: Stage | stage: Stage {
+  crusher         | :waiting      | :crusher
+  malaxer         | :crusher      | :malaxer
+  decanter        | :malaxer      | :decanter
+}
+
 pub data Lot { grower: Grower, stage: Stage }
+
+pub fn Lot.has_reached(self, stage: Stage) -> Bool { Int(@stage) >= Int(stage) }
 
 // A name can't begin with a dash, since replies use one for "no lot".
 fn is_lot_name(text: Str) -> Bool {

@@ -1,4 +1,5 @@
 // These tests run the real main on a simulated network, disk and clock.
+import tasks
 import server/scenarios { checkpoint, close, power_loss, send_sigterm, start, wait, write_bytes }
 
 with scenarios
@@ -45,6 +46,16 @@ fn send(connection: Str, line: Str) -> Text {
   write_bytes(connection, "{line}\n", 10s).bytes().utf8_lossy().trim_end()
 }
 
+fn register(names: [Str]) {
+  for name in names {
+    expect send("operator", "REGISTER {name} Grower of {name}") == "OK registered {name}"
+  }
+}
+
+fn hand_off(station: Str, name: Str, machine: Str) {
+  expect send(station, "HANDOFF {name} {machine}") == "OK granted {name} {machine}"
+}
+
 // ## Lots
 
 test "a registered lot is waiting, and keeps its name through a power cut" {
@@ -56,6 +67,93 @@ test "a registered lot is waiting, and keeps its name through a power cut" {
     cut_power_and_restart()
     expect send("operator", "REGISTER A Bruno") == "ERR exists A Ana Ruiz"
     expect send("grower-again", "WHERE A") == "OK A waiting Ana Ruiz"
+  })
+}
+
+// ## Handoffs
+
+test "a lot visits the machines in order, once each" {
+  with_server(() => {
+    expect send("crusher", "HANDOFF A crusher") == "ERR unknown_lot A"
+    register(["A"])
+    expect send("crusher", "HANDOFF A malaxer") == "ERR too_early A waiting"
+
+    hand_off("crusher", "A", "crusher")
+    expect send("grower", "WHERE A") == "OK A crusher Grower of A"
+    expect send("malaxer", "HANDOFF A decanter") == "ERR too_early A crusher"
+    expect send("crusher", "HANDOFF A crusher") == "ERR already_granted A crusher"
+
+    hand_off("crusher", "A", "malaxer")
+    hand_off("malaxer", "A", "decanter")
+    expect send("crusher", "HANDOFF A malaxer") == "ERR already_granted A malaxer"
+    expect send("grower", "WHERE A") == "OK A decanter Grower of A"
+  })
+}
+
+test "a machine stays occupied after its lot moves on, and the refusal names that lot" {
+  with_server(() => {
+    register(["A", "B"])
+    hand_off("crusher", "A", "crusher")
+    expect send("crusher", "HANDOFF B crusher") == "ERR occupied crusher A"
+    hand_off("crusher", "A", "malaxer")
+    expect send("crusher", "HANDOFF B crusher") == "ERR occupied crusher A"
+    expect send("grower", "WHERE B") == "OK B waiting Grower of B"
+  })
+}
+
+test "only the station that has a lot can hand it on" {
+  with_server(() => {
+    register(["A"])
+    for (station, machine) in [
+      ("crusher", "crusher"),
+      ("crusher", "malaxer"),
+      ("malaxer", "decanter"),
+    ] {
+      for client in ["grower", "operator", "crusher", "malaxer", "decanter"] {
+        if client != station {
+          expect send(client, "HANDOFF A {machine}") == "ERR not_allowed"
+        }
+      }
+
+      hand_off(station, "A", machine)
+    }
+  })
+}
+
+// With `only: []` there are no faults, and each run orders the server's tasks differently.
+test "when lots race for a machine, one wins and the others are told which" {
+  with_server(() => {
+    names: List<Str> = ["A", "B", "C"]
+    register(names)
+    for name in names { sign_in("terminal-{name}", "crusher") }
+    replies = simulate(
+      only: [],
+      () => tasks.map(names, name => send("terminal-{name}", "HANDOFF {name} crusher")),
+    )
+
+    [winner] = names.filter(name => send("grower", "WHERE {name}").contains(" crusher "))
+      else panic("the crusher should have exactly one lot")
+    for i, name in names {
+      expect replies[i]
+        == if name == winner {
+          "OK granted {name} crusher"
+        } else {
+          "ERR occupied crusher {winner}"
+        }
+    }
+  })
+}
+
+test "when a handoff races with its own repeat, only one is granted" {
+  with_server(() => {
+    register(["A"])
+    hand_off("crusher", "A", "crusher")
+    sign_in("retry", "crusher")
+    replies = simulate(
+      only: [],
+      () => tasks.map(["crusher", "retry"], client => send(client, "HANDOFF A malaxer")),
+    )
+    expect replies.sorted() == ["ERR already_granted A malaxer", "OK granted A malaxer"]
   })
 }
 

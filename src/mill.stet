@@ -1,11 +1,19 @@
 // The mill's saved state, and the only functions that can change it.
 import server/saved_state
 import server/store
-import ./lots { Grower, Lot, LotName }
+import ./lots { Grower, Lot, LotName, Machine, Stage }
 import ./roles { Role }
 
-// Lots are never removed, so a name means the same lot however late a message about it arrives.
-pub type Mill { pub readonly lots: store.Table<LotName, Lot> = store.Table() }
+pub type Mill {
+  // Lots are never removed, so a name means the same lot however late a message about it arrives.
+  pub readonly lots: store.Table<LotName, Lot> = store.Table(),
+
+  // Each machine's occupant. A lot occupies a machine from its handoff until the station confirms
+  // that it has cleared, so one that has moved on may occupy several.
+  crusher: LotName? = none,
+  malaxer: LotName? = none,
+  decanter: LotName? = none,
+}
 
 pub Mill is store.Tables
 
@@ -19,8 +27,27 @@ pub type Refusal =
   | not_allowed                            // The client's role may not ask for that.
   | exists(name: LotName, grower: Grower)  // That name has been given to this grower's lot.
   | unknown_lot(name: LotName)
+  | too_early(name: LotName, stage: Stage)            // The lot has to go further first.
+  | already_granted(name: LotName, machine: Machine)  // The lot is there, or has been.
+  | occupied(machine: Machine, occupant: LotName)
 
 pub fn Mill.lot(self, name: LotName) -> Lot { @lots.get(name) else fail Refusal.unknown_lot(name) }
+
+pub fn Mill.occupant(self, machine: Machine) -> LotName? {
+  match machine {
+    :crusher => @crusher
+    :malaxer => @malaxer
+    :decanter => @decanter
+  }
+}
+
+fn Mill.set_occupant(edit self, machine: Machine, take occupant: LotName?) {
+  match machine {
+    :crusher => @crusher = occupant
+    :malaxer => @malaxer = occupant
+    :decanter => @decanter = occupant
+  }
+}
 
 pub fn Mill.register(edit self, role: Role, name: LotName, grower: Grower) {
   claim succeeds == (role is :operator and old @lots.row(name) is none)
@@ -29,4 +56,26 @@ pub fn Mill.register(edit self, role: Role, name: LotName, grower: Grower) {
   if role is not :operator { fail Refusal.not_allowed }
   if @lots.get(name) is some(lot) { fail Refusal.exists(name, lot.grower) }
   @lots.insert(name, Lot { grower, stage: :waiting })
+}
+
+pub fn Mill.hand_off(edit self, role: Role, name: LotName, machine: Machine) {
+  // A lot that's next for a machine gets in if that's empty, and else is told which lot is in it.
+  spec is_due = role == roles.requester(machine) and (old @lots).row(name)?.stage == machine.source
+  claim succeeds == (is_due and old @occupant(machine) is none)
+  claim if is_due and old @occupant(machine) is some(occupant) {
+    fails Refusal.occupied(machine, occupant)
+  }
+
+  claim if succeeds {
+    @occupant(machine) == name and @lots.row(name)?.stage == machine.stage
+  }
+
+  if role != roles.requester(machine) { fail Refusal.not_allowed }
+  lot = @lot(name)
+  if lot.has_reached(machine.stage) { fail Refusal.already_granted(name, machine) }
+  if lot.stage != machine.source { fail Refusal.too_early(name, lot.stage) }
+  if @occupant(machine) is some(occupant) { fail Refusal.occupied(machine, occupant) }
+
+  @set_occupant(machine, name)
+  @lots.put(name, Lot { ..lot, stage: machine.stage })
 }

@@ -1,11 +1,13 @@
 // The wording of requests and replies, which README.md lists.
-import ./lots { Grower, Lot, LotName }
+import ./lots { Grower, Lot, LotName, Machine }
 import ./mill { Refusal }
 
 pub type Request = sign_in(token: Text) | locate(name: LotName) | command(Command)
 
 // A request that changes the mill.
-pub type Command = register(name: LotName, grower: Grower)
+pub type Command =
+  | register(name: LotName, grower: Grower)
+  | hand_off(name: LotName, machine: Machine)
 
 pub type BadLine = unknown_command | bad_arguments
 
@@ -16,12 +18,15 @@ pub fn parse(line: [u8]) -> Request {
     ["AUTH", token] => :sign_in(token)
     ["WHERE", name] => :locate(parse_lot_name(name))
     ["REGISTER", name, _, ..] => :command(:register(parse_lot_name(name), parse_grower(words[2..])))
-    ["AUTH" | "WHERE" | "REGISTER", ..] => fail BadLine.bad_arguments
+    ["HANDOFF", name, machine] => :command(:hand_off(parse_lot_name(name), parse_machine(machine)))
+    ["AUTH" | "WHERE" | "REGISTER" | "HANDOFF", ..] => fail BadLine.bad_arguments
     else => fail BadLine.unknown_command
   }
 }
 
 fn parse_lot_name(word: Str) -> LotName { LotName.of(word) else fail BadLine.bad_arguments }
+
+fn parse_machine(word: Str) -> Machine { Machine.from_name(word) else fail BadLine.bad_arguments }
 
 fn parse_grower(words: [Str]) -> Grower {
   Grower.of(words.join(" ")) else fail BadLine.bad_arguments
@@ -33,6 +38,7 @@ pub fn location_reply(name: LotName, lot: Lot) -> Text { "OK {name} {lot.stage.n
 pub fn success_reply(command: Command) -> Text {
   match command {
     :register(name, _) => "OK registered {name}"
+    :hand_off(name, machine) => "OK granted {name} {machine.name}"
   }
 }
 
@@ -41,5 +47,8 @@ pub fn refusal_reply(refusal: Refusal) -> Text {
     :not_allowed => "ERR not_allowed"
     :exists(name, grower) => "ERR exists {name} {grower}"
     :unknown_lot(name) => "ERR unknown_lot {name}"
+    :too_early(name, stage) => "ERR too_early {name} {stage.name}"
+    :already_granted(name, machine) => "ERR already_granted {name} {machine.name}"
+    :occupied(machine, occupant) => "ERR occupied {machine.name} {occupant}"
   }
 }

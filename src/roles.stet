@@ -15,6 +15,12 @@ pub fn Role.name(self) -> Str {
   }
 }
 
+// The station that has a lot asks to pass it on. No station has a waiting lot, so the crusher asks.
+pub table requester(destination: Machine) -> Role {
+  :crusher or :malaxer => :station(:crusher)
+  :decanter            => :station(:malaxer)
+}
+
 fn role_of_owner(owner: Str) -> Role? {
   if owner == "operator" { :operator } else { :station(try Machine.from_name(owner)) }
 }

@@ -74,6 +74,7 @@ fn save(role: Role, command: Command) {
 fn apply(edit state: Mill, role: Role, command: Command) {
   match command {
     :register(name, grower) => state.register(role, name, grower)
+    :hand_off(name, machine) => state.hand_off(role, name, machine)
   }
 }
 
