@@ -56,6 +56,17 @@ fn hand_off(station: Str, name: Str, machine: Str) {
   expect send(station, "HANDOFF {name} {machine}") == "OK granted {name} {machine}"
 }
 
+fn clear(station: Str, name: Str) {
+  expect send(station, "CLEARED {name}") == "OK cleared {name}"
+}
+
+// Takes a waiting lot into the malaxer, and clears the crusher behind it.
+fn bring_to_malaxer(name: Str) {
+  hand_off("crusher", name, "crusher")
+  hand_off("crusher", name, "malaxer")
+  clear("crusher", name)
+}
+
 // ## Lots
 
 test "a registered lot is waiting, and keeps its name through a power cut" {
@@ -154,6 +165,87 @@ test "when a handoff races with its own repeat, only one is granted" {
       () => tasks.map(["crusher", "retry"], client => send(client, "HANDOFF A malaxer")),
     )
     expect replies.sorted() == ["ERR already_granted A malaxer", "OK granted A malaxer"]
+  })
+}
+
+// ## Confirmations
+
+test "each machine admits the next lot only when it has cleared the last" {
+  with_server(() => {
+    register(["A", "B"])
+    bring_to_malaxer("A")
+    hand_off("crusher", "B", "crusher")
+    hand_off("malaxer", "A", "decanter")
+    expect send("crusher", "HANDOFF B malaxer") == "ERR occupied malaxer A"
+
+    clear("malaxer", "A")
+    hand_off("crusher", "B", "malaxer")
+    expect send("malaxer", "HANDOFF B decanter") == "ERR occupied decanter A"
+
+    clear("decanter", "A")
+    hand_off("malaxer", "B", "decanter")
+    expect send("grower", "WHERE A") == "OK A done Grower of A"
+    expect send("crusher", "HANDOFF A crusher") == "ERR already_granted A crusher"
+    expect send("operator", "REGISTER A Bruno") == "ERR exists A Grower of A"
+  })
+}
+
+test "a late or repeated confirmation doesn't free the next lot's machine" {
+  with_server(() => {
+    register(["A", "B", "C"])
+    bring_to_malaxer("A")
+    expect send("crusher", "CLEARED A") == "ERR already_cleared A crusher"
+
+    hand_off("crusher", "B", "crusher")
+    expect send("crusher", "CLEARED A") == "ERR already_cleared A crusher"
+    expect send("crusher", "HANDOFF C crusher") == "ERR occupied crusher B"
+  })
+}
+
+test "a station can't confirm a lot that it hasn't had, or hasn't handed on" {
+  with_server(() => {
+    expect send("crusher", "CLEARED A") == "ERR unknown_lot A"
+    register(["A", "B"])
+    hand_off("crusher", "A", "crusher")
+    expect send("crusher", "CLEARED A") == "ERR not_handed_off A crusher"
+    expect send("crusher", "CLEARED B") == "ERR too_early B waiting"
+    expect send("decanter", "CLEARED A") == "ERR too_early A crusher"
+    expect send("crusher", "HANDOFF B crusher") == "ERR occupied crusher A"
+  })
+}
+
+test "only its own station frees a machine, even when the lot is done" {
+  with_server(() => {
+    register(["A", "B"])
+    hand_off("crusher", "A", "crusher")
+    hand_off("crusher", "A", "malaxer")
+    hand_off("malaxer", "A", "decanter")
+    for client in ["grower", "operator"] { expect send(client, "CLEARED A") == "ERR not_allowed" }
+    for station in ["decanter", "malaxer"] { clear(station, "A") }
+    expect send("crusher", "HANDOFF B crusher") == "ERR occupied crusher A"
+
+    clear("crusher", "A")
+    hand_off("crusher", "B", "crusher")
+  })
+}
+
+test "a confirmation that races with its repeat and the next handoff frees the machine once" {
+  with_server(() => {
+    register(["A", "B", "C"])
+    hand_off("crusher", "A", "crusher")
+    hand_off("crusher", "A", "malaxer")
+    lines: List<Str> = ["CLEARED A", "HANDOFF B crusher", "CLEARED A"]
+    for i in 0..lines.size { sign_in("terminal-{i}", "crusher") }
+    replies =
+      simulate(only: [], () => tasks.map_index(lines.size, i => send("terminal-{i}", lines[i])))
+
+    expect [replies[0], replies[2]].sorted() == ["ERR already_cleared A crusher", "OK cleared A"]
+    if replies[1] == "OK granted B crusher" {
+      expect send("crusher", "HANDOFF C crusher") == "ERR occupied crusher B"
+    } else {
+      expect replies[1] == "ERR occupied crusher A"
+      hand_off("crusher", "C", "crusher")
+    }
   })
 }
 

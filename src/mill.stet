@@ -30,6 +30,8 @@ pub type Refusal =
   | too_early(name: LotName, stage: Stage)            // The lot has to go further first.
   | already_granted(name: LotName, machine: Machine)  // The lot is there, or has been.
   | occupied(machine: Machine, occupant: LotName)
+  | not_handed_off(name: LotName, machine: Machine)   // The lot still has nowhere else to be.
+  | already_cleared(name: LotName, machine: Machine)  // The confirmation is late or repeated.
 
 pub fn Mill.lot(self, name: LotName) -> Lot { @lots.get(name) else fail Refusal.unknown_lot(name) }
 
@@ -78,4 +80,33 @@ pub fn Mill.hand_off(edit self, role: Role, name: LotName, machine: Machine) {
 
   @set_occupant(machine, name)
   @lots.put(name, Lot { ..lot, stage: machine.stage })
+}
+
+// A station confirms that a lot has cleared out of its own machine.
+pub fn Mill.confirm_cleared(edit self, role: Role, name: LotName) {
+  // A station can confirm just the lot that occupies its machine, once that lot has been handed on.
+  // The decanter has no machine to hand a lot to, so its confirmation finishes the lot.
+  spec stage = (old @lots).row(name)?.stage
+  claim succeeds == match role {
+    :station(:crusher) => old @crusher == name and stage is some(:malaxer | :decanter | :done)
+    :station(:malaxer) => old @malaxer == name and stage is some(:decanter | :done)
+    :station(:decanter) => old @decanter == name and stage is some(:decanter | :done)
+    :visitor | :operator => false
+  }
+
+  claim if succeeds and role is :station(own) { @occupant(own) is none }
+  claim if succeeds and role is :station(:decanter) { @lots.row(name)?.stage == Stage.done }
+
+  :station(machine) = role else fail Refusal.not_allowed
+  lot = @lot(name)
+  if not lot.has_reached(machine.stage) { fail Refusal.too_early(name, lot.stage) }
+  if @occupant(machine) != name { fail Refusal.already_cleared(name, machine) }
+
+  if machine is :decanter {
+    @lots.put(name, Lot { ..lot, stage: :done })
+  } else if lot.stage == machine.stage {
+    fail Refusal.not_handed_off(name, machine)
+  }
+
+  @set_occupant(machine, none)
 }

@@ -8,6 +8,7 @@ pub type Request = sign_in(token: Text) | locate(name: LotName) | command(Comman
 pub type Command =
   | register(name: LotName, grower: Grower)
   | hand_off(name: LotName, machine: Machine)
+  | confirm_cleared(name: LotName)
 
 pub type BadLine = unknown_command | bad_arguments
 
@@ -19,7 +20,8 @@ pub fn parse(line: [u8]) -> Request {
     ["WHERE", name] => :locate(parse_lot_name(name))
     ["REGISTER", name, _, ..] => :command(:register(parse_lot_name(name), parse_grower(words[2..])))
     ["HANDOFF", name, machine] => :command(:hand_off(parse_lot_name(name), parse_machine(machine)))
-    ["AUTH" | "WHERE" | "REGISTER" | "HANDOFF", ..] => fail BadLine.bad_arguments
+    ["CLEARED", name] => :command(:confirm_cleared(parse_lot_name(name)))
+    ["AUTH" | "WHERE" | "REGISTER" | "HANDOFF" | "CLEARED", ..] => fail BadLine.bad_arguments
     else => fail BadLine.unknown_command
   }
 }
@@ -39,6 +41,7 @@ pub fn success_reply(command: Command) -> Text {
   match command {
     :register(name, _) => "OK registered {name}"
     :hand_off(name, machine) => "OK granted {name} {machine.name}"
+    :confirm_cleared(name) => "OK cleared {name}"
   }
 }
 
@@ -50,5 +53,7 @@ pub fn refusal_reply(refusal: Refusal) -> Text {
     :too_early(name, stage) => "ERR too_early {name} {stage.name}"
     :already_granted(name, machine) => "ERR already_granted {name} {machine.name}"
     :occupied(machine, occupant) => "ERR occupied {machine.name} {occupant}"
+    :not_handed_off(name, machine) => "ERR not_handed_off {name} {machine.name}"
+    :already_cleared(name, machine) => "ERR already_cleared {name} {machine.name}"
   }
 }

@@ -75,6 +75,7 @@ fn apply(edit state: Mill, role: Role, command: Command) {
   match command {
     :register(name, grower) => state.register(role, name, grower)
     :hand_off(name, machine) => state.hand_off(role, name, machine)
+    :confirm_cleared(name) => state.confirm_cleared(role, name)
   }
 }
 
