@@ -249,6 +249,19 @@ test "a confirmation that races with its repeat and the next handoff frees the m
   })
 }
 
+test "anyone can see which lot occupies each machine" {
+  with_server(() => {
+    expect send("grower", "MACHINES") == "OK crusher=- malaxer=- decanter=-"
+    register(["A", "B"])
+    bring_to_malaxer("A")
+    expect send("grower", "MACHINES") == "OK crusher=- malaxer=A decanter=-"
+
+    hand_off("crusher", "B", "crusher")
+    hand_off("malaxer", "A", "decanter")
+    expect send("grower", "MACHINES") == "OK crusher=B malaxer=A decanter=A"
+  })
+}
+
 // ## Signing in
 
 test "only the operator registers lots" {

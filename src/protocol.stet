@@ -1,8 +1,8 @@
 // The wording of requests and replies, which README.md lists.
 import ./lots { Grower, Lot, LotName, Machine }
-import ./mill { Refusal }
+import ./mill { Mill, Refusal }
 
-pub type Request = sign_in(token: Text) | locate(name: LotName) | command(Command)
+pub type Request = sign_in(token: Text) | locate(name: LotName) | list_machines | command(Command)
 
 // A request that changes the mill.
 pub type Command =
@@ -18,10 +18,12 @@ pub fn parse(line: [u8]) -> Request {
   match words[..] {
     ["AUTH", token] => :sign_in(token)
     ["WHERE", name] => :locate(parse_lot_name(name))
+    ["MACHINES"] => :list_machines
     ["REGISTER", name, _, ..] => :command(:register(parse_lot_name(name), parse_grower(words[2..])))
     ["HANDOFF", name, machine] => :command(:hand_off(parse_lot_name(name), parse_machine(machine)))
     ["CLEARED", name] => :command(:confirm_cleared(parse_lot_name(name)))
-    ["AUTH" | "WHERE" | "REGISTER" | "HANDOFF" | "CLEARED", ..] => fail BadLine.bad_arguments
+    ["AUTH" | "WHERE" | "MACHINES" | "REGISTER" | "HANDOFF" | "CLEARED", ..] =>
+      fail BadLine.bad_arguments
     else => fail BadLine.unknown_command
   }
 }
@@ -36,6 +38,16 @@ fn parse_grower(words: [Str]) -> Grower {
 
 // A grower comes last in a reply, because it may have spaces.
 pub fn location_reply(name: LotName, lot: Lot) -> Text { "OK {name} {lot.stage.name} {lot.grower}" }
+
+pub fn machines_reply(state: Mill) -> Text {
+  var reply: Text = "OK"
+  for machine in Machine.all {
+    occupant = state.occupant(machine) else "-"
+    reply.add(" {machine.name}={occupant}")
+  }
+
+  reply
+}
 
 pub fn success_reply(command: Command) -> Text {
   match command {

@@ -15,7 +15,7 @@ test "a command with the wrong arguments is told apart from a line that isn't a 
   expect parse([0xff, 0xfe]) fails :unknown_command
   expect parse(each("WHERE", "WHERE A B", "WHERE -", "WHERE é", "REGISTER A")) fails :bad_arguments
   expect parse(each("HANDOFF A", "HANDOFF A press", "HANDOFF A done")) fails :bad_arguments
-  expect parse(each("CLEARED", "CLEARED A malaxer")) fails :bad_arguments
+  expect parse(each("CLEARED", "CLEARED A malaxer", "MACHINES A")) fails :bad_arguments
 }
 
 test "a grower's name can't drive another client's terminal" {

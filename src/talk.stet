@@ -59,6 +59,7 @@ fn respond(
       "OK {role.name()}"
     }
     :locate(name) => protocol.location_reply(name, database.state().lot(name))
+    :list_machines => protocol.machines_reply(database.state())
     :command(command) => {
       save(role, command)
       protocol.success_reply(command)
