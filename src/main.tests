@@ -1,6 +1,8 @@
 // These tests run the real main on a simulated network, disk and clock.
 import tasks
-import server/scenarios { checkpoint, close, power_loss, send_sigterm, start, wait, write_bytes }
+import server/scenarios {
+  checkpoint, close, kill, power_loss, send_sigterm, set_disk_fault, start, wait, write_bytes,
+}
 
 with scenarios
 
@@ -33,12 +35,6 @@ fn connect_roles() {
 fn reconnect_roles() {
   for role in role_names { close(role) }
   connect_roles()
-}
-
-fn cut_power_and_restart() {
-  power_loss()
-  start([])
-  reconnect_roles()
 }
 
 // Sends a line on the named connection, which stays open. The reply is empty if none came.
@@ -75,7 +71,7 @@ test "a registered lot is waiting, and keeps its name through a power cut" {
     expect send("operator", "REGISTER A Ana Ruiz") == "OK registered A"
     expect send("grower", "WHERE A") == "OK A waiting Ana Ruiz"
 
-    cut_power_and_restart()
+    interrupt(:power_cut)
     expect send("operator", "REGISTER A Bruno") == "ERR exists A Ana Ruiz"
     expect send("grower-again", "WHERE A") == "OK A waiting Ana Ruiz"
   })
@@ -349,5 +345,138 @@ test "a shutdown doesn't wait for an idle client" {
     send_sigterm()
     expect since.exit_codes() == [0]
     expect checkpoint().at - since.at < 1_000
+  })
+}
+
+// ## Failures
+
+type Interruption = dropped_connections | long_silence | shutdown | crash | power_cut
+
+// Afterward, each role has a new connection.
+fn interrupt(interruption: Interruption) {
+  match interruption {
+    :dropped_connections => {}
+    :long_silence => wait(48h, jumps: 10)
+    :shutdown => send_sigterm()
+    :crash => kill()
+    :power_cut => power_loss()
+  }
+
+  if interruption is :shutdown | :crash | :power_cut { start([]) }
+  reconnect_roles()
+}
+
+test "no interruption makes an occupied machine look empty" {
+  with_server(() => {
+    register(["A", "B", "C"])
+    bring_to_malaxer("A")
+    hand_off("malaxer", "A", "decanter")
+    hand_off("crusher", "B", "crusher")
+
+    interrupt(each(Interruption.all))
+    expect send("grower", "MACHINES") == "OK crusher=B malaxer=A decanter=A"
+    expect send("crusher", "CLEARED A") == "ERR already_cleared A crusher"
+    expect send("crusher", "HANDOFF C crusher") == "ERR occupied crusher B"
+    expect send("crusher", "HANDOFF B malaxer") == "ERR occupied malaxer A"
+
+    clear("malaxer", "A")
+    hand_off("crusher", "B", "malaxer")
+  })
+}
+
+test "a confirmation that's cut off isn't taken for one about a lot with a shorter name" {
+  with_server(() => {
+    register(["A1"])
+    hand_off("crusher", "A1", "crusher")
+    hand_off("crusher", "A1", "malaxer")
+    _ = write_bytes("crusher", "CLEARED A1", 1s)  // The station meant A12.
+    close("crusher")
+    wait(1s)
+    expect send("grower", "MACHINES") == "OK crusher=A1 malaxer=A1 decanter=-"
+  })
+}
+
+test "a station that drops before its reply comes can ask again" {
+  with_server(() => {
+    register(["A"])
+    set_disk_fault(:slow(1s))
+    expect write_bytes("crusher", "HANDOFF A crusher\n", 10ms).bytes() == ""
+    reconnect_roles()
+    expect send("crusher", "HANDOFF A crusher") == "ERR already_granted A crusher"
+  })
+}
+
+// A station that hears either of these may start to pour.
+test "nobody is told of a handoff that a power cut could still undo" {
+  with_server(() => {
+    register(["A"])
+    sign_in("retry", "crusher")
+    set_disk_fault(:slow(5s))
+    for client in ["crusher", "retry"] {
+      expect write_bytes(client, "HANDOFF A crusher\n", 1s).bytes() == ""
+    }
+
+    expect send("grower", "WHERE A") == "OK A waiting Grower of A"
+  })
+}
+
+test "a confirmation that can't be saved frees nothing, and stops the lines after it" {
+  with_server(() => {
+    register(["A", "B"])
+    hand_off("crusher", "A", "crusher")
+    hand_off("crusher", "A", "malaxer")
+    set_disk_fault(:full)
+    reply = write_bytes("crusher", "CLEARED A\nHANDOFF B crusher\n", 10s)
+    expect reply.bytes() == "ERR unconfirmed\n"
+    expect reply.is_closed()
+    expect send("grower", "MACHINES") == "OK crusher=A malaxer=A decanter=-"
+
+    set_disk_fault(:ok)
+    reconnect_roles()
+    clear("crusher", "A")
+  })
+}
+
+// These two run many times, with a crash, a power cut, a full disk or a failed sync at each step.
+test "whatever fails, a race has one winner at most, and a granted handoff is kept" {
+  with_server(() => {
+    names: List<Str> = ["A", "B"]
+    register(names)
+    for name in names { sign_in("terminal-{name}", "crusher") }
+    replies =
+      simulate(() => tasks.map(names, name => send("terminal-{name}", "HANDOFF {name} crusher")))
+
+    interrupt(:power_cut)
+    admitted = names.filter(name => send("grower", "WHERE {name}").contains(" crusher "))
+    expect admitted.size <= 1
+    expect send("grower", "MACHINES")
+      == "OK crusher={admitted.first() else "-"} malaxer=- decanter=-"
+    for i, name in names {
+      was_named =
+        replies[i] == "OK granted {name} crusher" or replies.has("ERR occupied crusher {name}")
+      if was_named { expect admitted == [name] }
+    }
+  })
+}
+
+test "whatever fails, a lot is done exactly when the decanter is free, and a retry finishes it" {
+  with_server(() => {
+    register(["A"])
+    bring_to_malaxer("A")
+    hand_off("malaxer", "A", "decanter")
+    reply = simulate(() => send("decanter", "CLEARED A"))
+
+    reconnect_roles()
+    if send("grower", "WHERE A") == "OK A done Grower of A" {
+      expect send("decanter", "CLEARED A") == "ERR already_cleared A decanter"
+    } else {
+      expect reply != "OK cleared A"
+      expect send("grower", "MACHINES") == "OK crusher=- malaxer=A decanter=A"
+      clear("decanter", "A")
+    }
+
+    interrupt(:power_cut)
+    expect send("operator", "MACHINES") == "OK crusher=- malaxer=A decanter=-"
+    expect send("operator", "WHERE A") == "OK A done Grower of A"
   })
 }
