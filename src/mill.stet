@@ -1,6 +1,7 @@
 // The mill's saved state, and the only functions that can change it.
 import server/saved_state
 import server/store
+import ./custody
 import ./lots { Grower, Lot, LotName, Machine, Stage }
 import ./roles { Role }
 
@@ -18,8 +19,34 @@ pub type Mill {
 pub Mill is store.Tables
 
 pub Mill is saved_state.Stored {
-  fn rules(_before: Mill, _after: Mill, edit _tx: saved_state.Tx) {}
+  // This runs after every change, and nothing is saved if a rule is broken. It's also proved that
+  // no command can break one.
+  fn rules(before: Mill, after: Mill, edit tx: saved_state.Tx) {
+    kept_order = tx.keeps_rule(
+      "a lot keeps its grower, and goes through the stages in order",
+      custody.lots_advance_in_order(before, after),
+    )
+    proved require kept_order
+
+    kept_entry = tx.keeps_rule(
+      "a lot enters only an empty machine, and then occupies it",
+      custody.lots_enter_empty_machines(before, after),
+    )
+    proved require kept_entry
+
+    kept_exit = tx.keeps_rule(
+      "a machine stays occupied until its lot has moved on",
+      custody.occupants_stay_until_gone(before, after),
+    )
+    proved require kept_exit
+
+    if not tx.skips_proof {
+      proved require if custody.tracks_every_batch(before) { custody.tracks_every_batch(after) }
+    }
+  }
 }
+
+pub proof fn new_mill_tracks_every_batch() { claim custody.tracks_every_batch(Mill {}) }
 
 pub const database = saved_state.Database<Mill>.new()
 

@@ -1,0 +1,65 @@
+// The rules that every change to the mill has to keep, whichever command makes it. They spell out
+// the order of the machines for themselves, so that a slip in the commands' table can't hide here.
+import ./lots { LotName, Machine, Stage }
+import ./mill { Mill }
+
+table is_next(from: Stage, to: Stage) -> Bool {
+  :waiting  | :crusher  => true
+  :crusher  | :malaxer  => true
+  :malaxer  | :decanter => true
+  :decanter | :done     => true
+  _         | _         => false
+}
+
+table machine_at(stage: Stage) -> Machine? {
+  :crusher          => :crusher
+  :malaxer          => :malaxer
+  :decanter         => :decanter
+  :waiting or :done => none
+}
+
+pub fn lots_advance_in_order(before: Mill, after: Mill) -> Bool {
+  after.lots.all_changes(before.lots, (_, old_lot, new_lot) => match (old_lot, new_lot) {
+    (none, some(lot)) => lot.stage is :waiting
+    (some(was), some(lot)) =>
+      lot.grower == was.grower and (lot.stage == was.stage or is_next(was.stage, lot.stage))
+    (_, none) => false
+  })
+}
+
+pub fn lots_enter_empty_machines(before: Mill, after: Mill) -> Bool {
+  after.lots.all_changes(before.lots, (name, old_lot, new_lot) => {
+    lot = new_lot else return true
+    machine = machine_at(lot.stage) else return true
+    old_lot?.stage == lot.stage
+      or (before.occupant(machine) is none and after.occupant(machine) == name)
+  })
+}
+
+pub fn occupants_stay_until_gone(before: Mill, after: Mill) -> Bool {
+  Machine.all.all(machine => {
+    name = before.occupant(machine) else return true
+    if after.occupant(machine) is some(occupant) { return occupant == name }
+    after.lots.get(name) is some(lot) and machine_at(lot.stage) != machine
+  })
+}
+
+// ## What holds of the whole mill
+
+// A machine that has a lot in it never looks empty, and names that very lot.
+pub spec fn tracks_every_batch(state: Mill) -> Bool {
+  every name: LotName {
+    if state.lots.row(name) is some(lot) and machine_at(lot.stage) is some(machine) {
+      state.occupant(machine) == name
+    }
+  }
+}
+
+// Two growers' olives are never in one machine.
+pub proof fn batches_never_mix(state: Mill, first: LotName, second: LotName) {
+  require tracks_every_batch(state)
+  require state.lots.row(first)?.stage is some(:crusher | :malaxer | :decanter)
+  require state.lots.row(first)?.stage == state.lots.row(second)?.stage
+
+  claim first == second
+}

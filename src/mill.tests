@@ -1,0 +1,45 @@
+// These tests break each rule in `Mill.rules` on purpose, which the commands never do.
+
+// Returns whether the rules allow this edit, in a mill where A is in the malaxer and hasn't cleared
+// the crusher, and B is waiting.
+fn is_allowed(make_edit: fn(edit Mill)) -> Bool {
+  var before = Mill { crusher: "A", malaxer: "A" }
+  before.place("A", :malaxer)
+  before.place("B", :waiting)
+
+  var after = copy before, tx = saved_state.fake_tx("", Moment.epoch())
+  make_edit(edit after)
+  saved_state.run_rules(before, after, edit tx)
+  tx.broken_rule is none
+}
+
+fn Mill.place(edit self, name: LotName, stage: Stage) {
+  @lots.put(name, Lot { grower: "Ana", stage })
+}
+
+fn Mill.admit(edit self, name: LotName, machine: Machine) {
+  @place(name, machine.stage)
+  @set_occupant(machine, name)
+}
+
+test "a lot can't skip a stage, go back, change hands or vanish" {
+  expect is_allowed(state => state.place("C", :waiting))
+  expect not is_allowed(state => state.place("C", :done))
+  expect not is_allowed(state => state.admit("B", :decanter))
+  expect not is_allowed(state => state.place("A", :waiting))
+  expect not is_allowed(state => state.lots.put("B", Lot { grower: "Bruno", stage: :waiting }))
+  expect not is_allowed(state => state.lots.remove("B"))
+}
+
+test "a lot can't enter an occupied machine, or enter one without occupying it" {
+  expect is_allowed(state => state.admit("A", :decanter))
+  expect not is_allowed(state => state.place("A", :decanter))
+  expect not is_allowed(state => state.admit("B", :crusher))
+  expect not is_allowed(state => state.place("B", :crusher))
+}
+
+test "a machine can't be freed while its lot is in it, or change its occupant" {
+  expect is_allowed(state => state.set_occupant(:crusher, none))
+  expect not is_allowed(state => state.set_occupant(:malaxer, none))
+  expect not is_allowed(state => state.set_occupant(:crusher, "B"))
+}
