@@ -9,8 +9,17 @@ import server/config
 import server/listener
 import server/saved_state
 import ./mill { database }
+import ./protocol
 import ./roles
 import ./talk
+
+// Only a command that a client sent can change the mill, so a dropped connection or a timeout
+// can't.
+claim before talk.save(_, command) inside talk.respond {
+  last protocol.parse returned :command(parsed) and parsed == command
+}
+
+claim never uses saved_state.Database.change except [talk.save]
 
 // The folder has no default. With one, a start from the wrong place would find no records, and
 // every machine would look empty.

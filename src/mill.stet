@@ -50,6 +50,12 @@ pub proof fn new_mill_tracks_every_batch() { claim custody.tracks_every_batch(Mi
 
 pub const database = saved_state.Database<Mill>.new()
 
+// A request that changes the mill.
+pub type Command =
+  | register(name: LotName, grower: Grower)
+  | hand_off(name: LotName, machine: Machine)
+  | confirm_cleared(name: LotName)
+
 pub type Refusal =
   | not_allowed                            // The client's role may not ask for that.
   | exists(name: LotName, grower: Grower)  // That name has been given to this grower's lot.
@@ -78,7 +84,41 @@ fn Mill.set_occupant(edit self, machine: Machine, take occupant: LotName?) {
   }
 }
 
-pub fn Mill.register(edit self, role: Role, name: LotName, grower: Grower) {
+// ## Commands
+
+// This is the only way for another module to change the mill.
+pub fn Mill.apply(edit self, role: Role, command: Command) {
+  // Nothing frees a machine, or changes its occupant, except its own station's confirmation about
+  // that very lot.
+  claim every machine: Machine {
+    if old @occupant(machine) is some(name) and @occupant(machine) != name {
+      role == :station(machine) and command == :confirm_cleared(name)
+    }
+  }
+
+  // A handoff finds its machine empty and leaves it occupied, so of two in a row, one is refused.
+  claim if succeeds and command is :hand_off(name, machine) {
+    old @occupant(machine) is none and @occupant(machine) == name
+  }
+
+  // No lot appears unless the operator registers it.
+  claim every name: LotName {
+    if (old @lots).row(name) is none and @lots.row(name) is some(lot) {
+      role is :operator and command == :register(name, lot.grower)
+    }
+  }
+
+  // A refused command changes nothing.
+  claim if fails { identical(self, old self) }
+
+  match command {
+    :register(name, grower) => @register(role, name, grower)
+    :hand_off(name, machine) => @hand_off(role, name, machine)
+    :confirm_cleared(name) => @confirm_cleared(role, name)
+  }
+}
+
+fn Mill.register(edit self, role: Role, name: LotName, grower: Grower) {
   claim succeeds == (role is :operator and old @lots.row(name) is none)
   claim if succeeds { @lots.row(name) == Lot { grower, stage: :waiting } }
 
@@ -87,7 +127,7 @@ pub fn Mill.register(edit self, role: Role, name: LotName, grower: Grower) {
   @lots.insert(name, Lot { grower, stage: :waiting })
 }
 
-pub fn Mill.hand_off(edit self, role: Role, name: LotName, machine: Machine) {
+fn Mill.hand_off(edit self, role: Role, name: LotName, machine: Machine) {
   // A lot that's next for a machine gets in if that's empty, and else is told which lot is in it.
   spec is_due = role == roles.requester(machine) and (old @lots).row(name)?.stage == machine.source
   claim succeeds == (is_due and old @occupant(machine) is none)
@@ -110,7 +150,7 @@ pub fn Mill.hand_off(edit self, role: Role, name: LotName, machine: Machine) {
 }
 
 // A station confirms that a lot has cleared out of its own machine.
-pub fn Mill.confirm_cleared(edit self, role: Role, name: LotName) {
+fn Mill.confirm_cleared(edit self, role: Role, name: LotName) {
   // A station can confirm just the lot that occupies its machine, once that lot has been handed on.
   // The decanter has no machine to hand a lot to, so its confirmation finishes the lot.
   spec stage = (old @lots).row(name)?.stage

@@ -1,14 +1,8 @@
 // The wording of requests and replies, which README.md lists.
 import ./lots { Grower, Lot, LotName, Machine }
-import ./mill { Mill, Refusal }
+import ./mill { Command, Mill, Refusal }
 
 pub type Request = sign_in(token: Text) | locate(name: LotName) | list_machines | command(Command)
-
-// A request that changes the mill.
-pub type Command =
-  | register(name: LotName, grower: Grower)
-  | hand_off(name: LotName, machine: Machine)
-  | confirm_cleared(name: LotName)
 
 pub type BadLine = unknown_command | bad_arguments
 

@@ -5,8 +5,8 @@ import net
 import server/config
 import server/listener
 import server/rules
-import ./mill { database, Mill, Refusal }
-import ./protocol { BadLine, Command }
+import ./mill { Command, database, Refusal }
+import ./protocol { BadLine }
 import ./roles { Role, SignInFailure }
 
 const max_line_size = 1_024
@@ -69,15 +69,7 @@ fn respond(
 
 // The store runs one change at a time, so nothing comes between a command's checks and its edits.
 fn save(role: Role, command: Command) {
-  database.change(rules.no_caller(), (state, _) => apply(edit state, role, command))
-}
-
-fn apply(edit state: Mill, role: Role, command: Command) {
-  match command {
-    :register(name, grower) => state.register(role, name, grower)
-    :hand_off(name, machine) => state.hand_off(role, name, machine)
-    :confirm_cleared(name) => state.confirm_cleared(role, name)
-  }
+  database.change(rules.no_caller(), (state, _) => state.apply(role, command))
 }
 
 pub fn send_goodbye(socket: net.Conn, reason: listener.EndReason) {
