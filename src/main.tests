@@ -1,8 +1,10 @@
 // These tests run the real main on a simulated network, disk and clock.
+import random
 import tasks
 import server/scenarios {
   checkpoint, close, kill, power_loss, send_sigterm, set_disk_fault, start, wait, write_bytes,
 }
+import ./model { Model }
 
 with scenarios
 
@@ -478,5 +480,49 @@ test "whatever fails, a lot is done exactly when the decanter is free, and a ret
     interrupt(:power_cut)
     expect send("operator", "MACHINES") == "OK crusher=- malaxer=A decanter=-"
     expect send("operator", "WHERE A") == "OK A done Grower of A"
+  })
+}
+
+// ## Against a model
+
+// The requests that take a lot through the mill, each with the role that should send it.
+fn requests_for(name: Str, grower: Str) -> List<(Text, Text)> {
+  [
+    ("operator", "REGISTER {name} {grower}"),
+    ("crusher", "HANDOFF {name} crusher"),
+    ("crusher", "HANDOFF {name} malaxer"),
+    ("crusher", "CLEARED {name}"),
+    ("malaxer", "HANDOFF {name} decanter"),
+    ("malaxer", "CLEARED {name}"),
+    ("decanter", "CLEARED {name}"),
+  ]
+}
+
+// The requests come in any order, so most are early, late or repeated, and some are from the wrong
+// client. The run goes on until every lot is done, which also shows that the mill can't get stuck.
+test "the server agrees with a plain model, from registration until every lot is done" {
+  var rng = random.new(each(0..8)), model = Model {}
+  names: List<Str> = ["A", "B", "C", "D"]
+  with_server(() => {
+    while not names.all(name => model.respond("grower", "WHERE {name}").contains(" done ")) {
+      name = names[rng.below(names.size)]
+      requests = requests_for(name, grower: if rng.below(2) == 0 { "Ana" } else { "Bruno" })
+      (proper_role, line) = requests[rng.below(requests.size)]
+      role = if rng.below(5) == 0 {
+        role_names[rng.below(role_names.size)]
+      } else {
+        proper_role[..]
+      }
+
+      expect send(role, line) == model.respond(role, line)
+
+      if rng.below(50) == 0 {
+        interrupt(if rng.below(2) == 0 { :power_cut } else { :dropped_connections })
+      }
+
+      for question in ["MACHINES", "WHERE {name}"] {
+        expect send(role, question) == model.respond(role, question)
+      }
+    }
   })
 }
