@@ -1,0 +1,92 @@
+#!/bin/bash
+# Runs the built server over real sockets: a race of many clients, a kill, the largest request and
+# a season of lots. The test runner sets PROGRAM and PORT, and LOTS can make the season longer.
+set -e
+trap 'kill "$pid" 2> /dev/null || true' EXIT
+
+racers=100
+lots=${LOTS:-1000}
+
+token() { echo "secret-token-of-the-$1"; }
+TOKENS=$(for role in operator crusher malaxer decanter; do echo "$role:$(token $role)"; done | paste -sd,)
+export TOKENS
+
+fail() { echo "$1" >&2; exit 1; }
+
+# Opens a connection, and puts its descriptor in `client`.
+connect() { exec {client}<> "/dev/tcp/127.0.0.1/$PORT"; }
+
+start_server() {
+  "$PROGRAM" --listen "127.0.0.1:$PORT" --data records &
+  pid=$!
+  for _ in $(seq 300); do
+    (connect) 2> /dev/null && break
+    sleep 0.1
+  done
+  connect
+}
+
+# Sends the request $1 on the latest connection, and fails unless the reply is $2.
+expect_reply() {
+  printf '%s\n' "$1" >&"$client"
+  read -r -t 30 -u "$client" reply || reply='no reply'
+  [ "$reply" = "$2" ] || fail "$1 gave: $reply"
+}
+
+sign_in() { expect_reply "AUTH $(token "$1")" "OK $1"; }
+
+# Takes the lot $1 from the crusher to the end, and clears each machine behind it.
+finish_lot() {
+  client=$crusher
+  expect_reply "HANDOFF $1 malaxer" "OK granted $1 malaxer"
+  expect_reply "CLEARED $1" "OK cleared $1"
+  client=$malaxer
+  expect_reply "HANDOFF $1 decanter" "OK granted $1 decanter"
+  expect_reply "CLEARED $1" "OK cleared $1"
+  client=$decanter
+  expect_reply "CLEARED $1" "OK cleared $1"
+}
+
+start_server
+
+# Many lots race for the crusher. One wins, and every refusal names it.
+sign_in operator
+for i in $(seq $racers); do expect_reply "REGISTER race-$i Grower $i" "OK registered race-$i"; done
+clients=()
+for i in $(seq $racers); do connect; sign_in crusher; clients[i]=$client; done
+for i in $(seq $racers); do echo "HANDOFF race-$i crusher" >&"${clients[i]}"; done
+for client in "${clients[@]}"; do read -r -t 30 -u "$client" reply; echo "$reply"; done > replies
+winner=$(awk '$1 == "OK" { print $3 }' replies)
+[ "$(grep -c '^OK granted' replies)" = 1 ] || fail "the race had these winners: $winner"
+[ "$(grep -cx "ERR occupied crusher $winner" replies)" = $((racers - 1)) ] || fail "a loser wasn't told of $winner"
+
+# A second server can't use the same records.
+code=0
+timeout 60 "$PROGRAM" --listen 127.0.0.1:0 --data records || code=$?
+[ $code = 3 ] || fail "a second server on the same records exited with $code"
+
+# The crusher is still occupied after a kill.
+kill -9 "$pid"
+wait "$pid" 2> /dev/null || true
+start_server
+expect_reply MACHINES "OK crusher=$winner malaxer=- decanter=-"
+
+for role in operator crusher malaxer decanter; do connect; sign_in $role; declare "$role=$client"; done
+finish_lot "$winner"
+
+# A season of lots, each with the longest name and grower, registered by the longest line.
+grower=$(printf 'g%.0s' $(seq 200))
+for i in $(seq "$lots"); do
+  printf -v name '%064d' "$i"
+  printf -v request '%-1024s' "REGISTER $name $grower"
+  client=$operator
+  expect_reply "$request" "OK registered $name"
+  client=$crusher
+  expect_reply "HANDOFF $name crusher" "OK granted $name crusher"
+  finish_lot "$name"
+done
+expect_reply "WHERE $name" "OK $name done $grower"
+expect_reply MACHINES "OK crusher=- malaxer=- decanter=-"
+
+kill "$pid"
+wait "$pid" || fail "the server didn't exit cleanly on SIGTERM"
