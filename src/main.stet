@@ -1,6 +1,6 @@
 // TOKENS=operator:…,crusher:…,malaxer:…,decanter:… olive-relay --listen HOST:PORT --data DIR
 //
-// Follows growers' olives through a mill. README.md has the protocol.
+// README.md has the protocol.
 import cli
 import net
 import system
@@ -21,8 +21,8 @@ claim before talk.save(_, command) inside talk.respond {
 
 claim never uses saved_state.Database.change except [talk.save]
 
-// The folder has no default. With one, a start from the wrong place would find no records, and
-// every machine would look empty.
+// Follows growers' olives through a mill. A new data folder means that every machine is empty, so
+// after the first start set DATA_THERE=1, which refuses a folder that has no records.
 data Options is cli.Cli {
   listen: net.Address,  // where clients connect
   data: cli.File,       // the folder that holds the mill's records

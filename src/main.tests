@@ -439,6 +439,15 @@ test "a confirmation that can't be saved frees nothing, and stops the lines afte
   })
 }
 
+test "with DATA_THERE, a start on the wrong folder doesn't present an empty mill" {
+  settings = settings_for(role_names) + ["DATA_THERE=1"]
+  scenarios.run(main, autostart: false, settings: settings.map(setting => setting[..]), () => {
+    since = checkpoint()
+    start([])
+    expect since.exit_codes() == [2]
+  })
+}
+
 // These two run many times, with a crash, a power cut, a full disk or a failed sync at each step.
 test "whatever fails, a race has one winner at most, and a granted handoff is kept" {
   with_server(() => {
