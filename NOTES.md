@@ -19,3 +19,15 @@
 5. **When two requests race for one machine, only one wins.**
 6. **My lot stays mine.** Only the operator registers lots, and a lot's name is never given to
    another.
+
+## Other rules
+- A lot's name is 1 to 64 ASCII letters, digits and dashes, and doesn't begin with a dash. Case
+  matters, there and in commands.
+- A grower is the rest of the line, with single spaces: at most 200 bytes, with no control
+  characters. Anyone who knows a lot's name can read it.
+- A line may have 1,024 bytes, and has to arrive within 30 seconds of its first byte.
+- Waiting lots aren't a queue, so the crusher may take any of them. A refused handoff reserves nothing.
+- A lot can't be renamed or canceled. One that was registered by mistake just stays waiting.
+- Several connections may have one role. A role lasts until the connection ends or signs in again.
+- A silent connection is closed after a minute, or after 24 hours if it has signed in.
+- TOKENS has to name all four roles and no others, or the server doesn't start.
