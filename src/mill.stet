@@ -3,6 +3,7 @@ import server/saved_state
 import server/store
 import ./custody
 import ./lots { Grower, Lot, LotName, Machine, Stage }
+import ./promises
 import ./roles { Role }
 
 pub type Mill {
@@ -93,6 +94,23 @@ pub fn Mill.apply(edit self, role: Role, command: Command) {
   claim every machine: Machine {
     if old @occupant(machine) is some(name) and @occupant(machine) != name {
       role == :station(machine) and command == :confirm_cleared(name)
+    }
+  }
+
+  // Nothing fills a machine except a handoff of that very lot to it.
+  claim every machine: Machine {
+    if @occupant(machine) is some(name) and old @occupant(machine) != name {
+      command == :hand_off(name, machine)
+    }
+  }
+
+  // A lot moves one stage at a time, and only when the right station asks about that very lot. So
+  // it isn't done without a word from the decanter.
+  claim every name: LotName {
+    if (old @lots).row(name) is some(was) and @lots.row(name) != was {
+      @lots.row(name) is some(lot)
+        and lot.grower == was.grower
+        and promises.asks_to_move(role, command, name, was.stage, lot.stage)
     }
   }
 
