@@ -126,6 +126,15 @@ pub fn Mill.apply(edit self, role: Role, command: Command) {
     }
   }
 
+  // Every proper request is accepted and carried out, and no other is.
+  claim succeeds == promises.is_proper(old self, role, command)
+  claim if succeeds { promises.is_carried_out(self, role, command) }
+
+  // A lot that's next for an occupied machine is told which lot is in the way.
+  claim if command is :hand_off(name, machine) and promises.is_due(old self, role, name, machine) {
+    if old @occupant(machine) is some(occupant) { fails Refusal.occupied(machine, occupant) }
+  }
+
   // A refused command changes nothing.
   claim if fails { identical(self, old self) }
 
@@ -137,26 +146,12 @@ pub fn Mill.apply(edit self, role: Role, command: Command) {
 }
 
 fn Mill.register(edit self, role: Role, name: LotName, grower: Grower) {
-  claim succeeds == (role is :operator and old @lots.row(name) is none)
-  claim if succeeds { @lots.row(name) == Lot { grower, stage: :waiting } }
-
   if role is not :operator { fail Refusal.not_allowed }
   if @lots.get(name) is some(lot) { fail Refusal.exists(name, lot.grower) }
   @lots.insert(name, Lot { grower, stage: :waiting })
 }
 
 fn Mill.hand_off(edit self, role: Role, name: LotName, machine: Machine) {
-  // A lot that's next for a machine gets in if that's empty, and else is told which lot is in it.
-  spec is_due = role == roles.requester(machine) and (old @lots).row(name)?.stage == machine.source
-  claim succeeds == (is_due and old @occupant(machine) is none)
-  claim if is_due and old @occupant(machine) is some(occupant) {
-    fails Refusal.occupied(machine, occupant)
-  }
-
-  claim if succeeds {
-    @occupant(machine) == name and @lots.row(name)?.stage == machine.stage
-  }
-
   if role != roles.requester(machine) { fail Refusal.not_allowed }
   lot = @lot(name)
   if lot.has_reached(machine.stage) { fail Refusal.already_granted(name, machine) }
@@ -167,21 +162,9 @@ fn Mill.hand_off(edit self, role: Role, name: LotName, machine: Machine) {
   @lots.put(name, Lot { ..lot, stage: machine.stage })
 }
 
-// A station confirms that a lot has cleared out of its own machine.
+// A station confirms that a lot has cleared out of its own machine. The decanter has no machine to
+// hand a lot to, so its confirmation finishes the lot.
 fn Mill.confirm_cleared(edit self, role: Role, name: LotName) {
-  // A station can confirm just the lot that occupies its machine, once that lot has been handed on.
-  // The decanter has no machine to hand a lot to, so its confirmation finishes the lot.
-  spec stage = (old @lots).row(name)?.stage
-  claim succeeds == match role {
-    :station(:crusher) => old @crusher == name and stage is some(:malaxer | :decanter | :done)
-    :station(:malaxer) => old @malaxer == name and stage is some(:decanter | :done)
-    :station(:decanter) => old @decanter == name and stage is some(:decanter | :done)
-    :visitor | :operator => false
-  }
-
-  claim if succeeds and role is :station(own) { @occupant(own) is none }
-  claim if succeeds and role is :station(:decanter) { @lots.row(name)?.stage == Stage.done }
-
   :station(machine) = role else fail Refusal.not_allowed
   lot = @lot(name)
   if not lot.has_reached(machine.stage) { fail Refusal.too_early(name, lot.stage) }
