@@ -448,7 +448,7 @@ test "with DATA_THERE, a start on the wrong folder doesn't present an empty mill
   })
 }
 
-// These two run many times, with a crash, a power cut, a full disk or a failed sync at each step.
+// These run many times, with a crash, a power cut, a full disk or a failed sync at each step.
 test "whatever fails, a race has one winner at most, and a granted handoff is kept" {
   with_server(() => {
     names: List<Str> = ["A", "B"]
@@ -466,6 +466,21 @@ test "whatever fails, a race has one winner at most, and a granted handoff is ke
       was_named =
         replies[i] == "OK granted {name} crusher" or replies.has("ERR occupied crusher {name}")
       if was_named { expect admitted == [name] }
+    }
+  })
+}
+
+test "whatever fails, a handoff that's called a repeat is kept" {
+  with_server(() => {
+    register(["A"])
+    sign_in("retry", "crusher")
+    replies =
+      simulate(() => tasks.map(["crusher", "retry"], client => send(client, "HANDOFF A crusher")))
+
+    interrupt(:power_cut)
+    expect replies.count(reply => reply == "OK granted A crusher") <= 1
+    if replies.has("ERR already_granted A crusher") {
+      expect send("grower", "MACHINES") == "OK crusher=A malaxer=- decanter=-"
     }
   })
 }

@@ -135,6 +135,23 @@ pub fn Mill.apply(edit self, role: Role, command: Command) {
     if old @occupant(machine) is some(occupant) { fails Refusal.occupied(machine, occupant) }
   }
 
+  // A refusal is given only when it's true. A station that has lost a reply acts on it.
+  claim if fails Refusal(refusal) { promises.is_true_refusal(old self, role, command, refusal) }
+
+  // What `already_granted` and `already_cleared` report is true from the moment that the request is
+  // accepted, and never before.
+  claim every name: LotName, machine: Machine {
+    promises.was_granted(self, name, machine)
+      == (promises.was_granted(old self, name, machine)
+        or (succeeds and command == :hand_off(name, machine)))
+  }
+
+  claim every name: LotName, machine: Machine {
+    promises.was_cleared(self, name, machine)
+      == (promises.was_cleared(old self, name, machine)
+        or (succeeds and promises.is_confirmation(role, command, name, machine)))
+  }
+
   // A refused command changes nothing.
   claim if fails { identical(self, old self) }
 

@@ -1,7 +1,7 @@
 // What the claims on `Mill.apply` promise to growers and stations. This is written from NOTES.md
 // and README.md, and uses none of the commands' tables or helpers, so that it can't share a slip.
 import ./lots { Lot, LotName, Machine, Stage }
-import ./mill { Command, Mill }
+import ./mill { Command, Mill, Refusal }
 import ./roles { Role }
 
 // Whether this is the one request that takes the lot from the stage `from` to the stage `to`.
@@ -59,5 +59,88 @@ pub spec fn is_carried_out(state: Mill, role: Role, command: Command) -> Bool {
     :confirm_cleared(name) => role is :station(machine)
       and state.occupant(machine) is none
       and (machine is not :decanter or stage_of(state, name) is some(:done))
+  }
+}
+
+// ## Refusals
+
+// The mill keeps no history, so this and `was_cleared` read it from the state. `Mill.apply` claims
+// that each turns true only when the request that it stands for is accepted, and then stays true.
+pub spec fn was_granted(state: Mill, name: LotName, machine: Machine) -> Bool {
+  stage = stage_of(state, name)
+  match machine {
+    :crusher => stage is some(:crusher | :malaxer | :decanter | :done)
+    :malaxer => stage is some(:malaxer | :decanter | :done)
+    :decanter => stage is some(:decanter | :done)
+  }
+}
+
+pub spec fn was_cleared(state: Mill, name: LotName, machine: Machine) -> Bool {
+  was_granted(state, name, machine) and state.occupant(machine) != name
+}
+
+// README.md's column "Who may send it".
+spec fn may_send(role: Role, command: Command) -> Bool {
+  match command {
+    :register(_, _) => role is :operator
+    :hand_off(_, :crusher | :malaxer) => role is :station(:crusher)
+    :hand_off(_, :decanter) => role is :station(:malaxer)
+    :confirm_cleared(_) => role is :station(_)
+  }
+}
+
+// Whether the refusal is about this very request, and what it says of the mill is true.
+pub spec fn is_true_refusal(state: Mill, role: Role, command: Command, refusal: Refusal) -> Bool {
+  if not may_send(role, command) { return refusal is :not_allowed }
+  match refusal {
+    :not_allowed => false
+    :exists(name, grower) =>
+      command is :register(asked, _) and asked == name and state.lots.row(name)?.grower == grower
+    :unknown_lot(name) => (command is :hand_off(asked, _) | :confirm_cleared(asked))
+      and asked == name
+      and state.lots.row(name) is none
+    :too_early(name, stage) =>
+      stage_of(state, name) == stage and is_early(state, role, command, name)
+    :already_granted(name, machine) =>
+      command == :hand_off(name, machine) and was_granted(state, name, machine)
+    :occupied(machine, occupant) => command is :hand_off(name, asked)
+      and asked == machine
+      and is_due(state, role, name, machine)
+      and state.occupant(machine) == occupant
+    :not_handed_off(name, machine) => is_confirmation(role, command, name, machine)
+      and state.occupant(machine) == name
+      and (machine, stage_of(state, name)) is (:crusher, some(:crusher))
+        | (:malaxer, some(:malaxer))
+    :already_cleared(name, machine) =>
+      is_confirmation(role, command, name, machine) and was_cleared(state, name, machine)
+  }
+}
+
+// So a repeat always gets the refusal that says it's a repeat.
+pub proof fn only_one_refusal_is_true(
+  state: Mill,
+  role: Role,
+  command: Command,
+  first: Refusal,
+  second: Refusal,
+) {
+  require is_true_refusal(state, role, command, first),
+    is_true_refusal(state, role, command, second)
+
+  claim first == second
+}
+
+pub spec fn is_confirmation(role: Role, command: Command, name: LotName, machine: Machine) -> Bool {
+  role == :station(machine) and command == :confirm_cleared(name)
+}
+
+// Whether the request is about this lot, which has to go further first.
+spec fn is_early(state: Mill, role: Role, command: Command, name: LotName) -> Bool {
+  match command {
+    :register(_, _) | :hand_off(_, :crusher) => false
+    :hand_off(asked, :malaxer) => asked == name and not was_granted(state, name, :crusher)
+    :hand_off(asked, :decanter) => asked == name and not was_granted(state, name, :malaxer)
+    :confirm_cleared(asked) =>
+      asked == name and role is :station(machine) and not was_granted(state, name, machine)
   }
 }
