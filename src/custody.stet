@@ -36,6 +36,15 @@ pub fn lots_enter_empty_machines(before: Mill, after: Mill) -> Bool {
   })
 }
 
+// Otherwise a machine could wait for ever on a lot that its station can't confirm.
+pub fn occupants_have_entered(before: Mill, after: Mill) -> Bool {
+  Machine.all.all(machine => {
+    name = after.occupant(machine) else return true
+    before.occupant(machine) == name
+      or (after.lots.get(name) is some(lot) and machine_at(lot.stage) == machine)
+  })
+}
+
 pub fn occupants_stay_until_gone(before: Mill, after: Mill) -> Bool {
   Machine.all.all(machine => {
     name = before.occupant(machine) else return true

@@ -35,6 +35,12 @@ pub Mill is saved_state.Stored {
     )
     proved require kept_entry
 
+    kept_filling = tx.keeps_rule(
+      "a machine's new occupant is a lot that's in it",
+      custody.occupants_have_entered(before, after),
+    )
+    proved require kept_filling
+
     kept_exit = tx.keeps_rule(
       "a machine stays occupied until its lot has moved on",
       custody.occupants_stay_until_gone(before, after),

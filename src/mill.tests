@@ -38,6 +38,10 @@ test "a lot can't enter an occupied machine, or enter one without occupying it" 
   expect not is_allowed(state => state.place("B", :crusher))
 }
 
+test "an empty machine can't be given an occupant that's elsewhere, or doesn't exist" {
+  expect not is_allowed(state => state.set_occupant(:decanter, each("A", "B", "C")))
+}
+
 test "a machine can't be freed while its lot is in it, or change its occupant" {
   expect is_allowed(state => state.set_occupant(:crusher, none))
   expect not is_allowed(state => state.set_occupant(:malaxer, none))
