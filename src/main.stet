@@ -19,6 +19,21 @@ claim before talk.save(_, command) inside talk.respond {
   last protocol.parse returned :command(parsed) and parsed == command
 }
 
+// A command is run with the role of its own connection's latest sign-in, or else as a visitor's.
+claim before talk.save(role, _) inside talk.handle_connection {
+  if roles.sign_in called { last roles.sign_in returned role } else { role is :visitor }
+}
+
+// A client signs in only with the token that it has just sent.
+claim before roles.sign_in(_, token, _) inside talk.respond {
+  last protocol.parse returned :sign_in(sent) and sent == token
+}
+
+// A request is a whole line, and the latest from its own connection.
+claim before protocol.parse(line) inside talk.handle_connection {
+  last listener.Connection.read_line returned received and received == line
+}
+
 claim never uses saved_state.Database.change except [talk.save]
 
 // Follows growers' olives through a mill. A new data folder means that every machine is empty, so

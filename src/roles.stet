@@ -42,6 +42,22 @@ pub fn read_tokens() -> config.Tokens {
 pub type SignInFailure = bad_token | try_later
 
 pub fn sign_in(socket: net.Conn, token: Str, tokens: config.Tokens) -> Role {
+  // A client gets a role only if the token is that role's, and a valid token is never turned away.
+  claim if succeeds {
+    last auth_throttle.verify_token_text(_, checked, known) returned :valid(owner)
+      and checked == token
+      and identical(known, tokens)
+      and match result {
+        :visitor => false
+        :operator => owner == "operator"
+        :station(:crusher) => owner == "crusher"
+        :station(:malaxer) => owner == "malaxer"
+        :station(:decanter) => owner == "decanter"
+      }
+  }
+
+  claim if fails { auth_throttle.verify_token_text never returned :valid(_) }
+
   match auth_throttle.verify_token_text(socket, token, tokens) {
     :valid(owner) => role_of_owner(owner) else panic("read_tokens accepts only the roles' names")
     :invalid => fail SignInFailure.bad_token

@@ -5,7 +5,8 @@ import net
 import server/config
 import server/listener
 import server/rules
-import ./mill { Command, database, Refusal }
+import server/saved_state
+import ./mill { Command, database, Mill, Refusal }
 import ./protocol { BadLine }
 import ./roles { Role, SignInFailure }
 
@@ -69,7 +70,18 @@ fn respond(
 
 // The store runs one change at a time, so nothing comes between a command's checks and its edits.
 fn save(role: Role, command: Command) {
-  database.change(rules.no_caller(), (state, _) => state.apply(role, command))
+  claim before Mill.apply(_, applied_role, applied) { applied_role == role and applied == command }
+  claim if succeeds {
+    Mill.apply returned _ and saved_state.Database.change returned _
+  }
+
+  database.change(rules.no_caller(), (state, _) => {
+    // `Mill.apply` makes the whole of the change, so its claims hold of what's saved.
+    claim before Mill.apply(given, _, _) { identical(given, old state) }
+    claim every Mill.apply(left, _, _) returned _ { identical(left, state) }
+
+    state.apply(role, command)
+  })
 }
 
 pub fn send_goodbye(socket: net.Conn, reason: listener.EndReason) {
