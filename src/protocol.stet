@@ -34,6 +34,12 @@ fn parse_grower(words: [Str]) -> Grower {
 pub fn location_reply(name: LotName, lot: Lot) -> Text { "OK {name} {lot.stage.name} {lot.grower}" }
 
 pub fn machines_reply(state: Mill) -> Text {
+  // Each machine is shown with its own occupant, or with a dash, which isn't any lot's name.
+  spec crusher = state.occupant(:crusher) else "-"
+  spec malaxer = state.occupant(:malaxer) else "-"
+  spec decanter = state.occupant(:decanter) else "-"
+  claim result == "OK crusher={crusher} malaxer={malaxer} decanter={decanter}"
+
   var reply: Text = "OK"
   for machine in Machine.all {
     occupant = state.occupant(machine) else "-"

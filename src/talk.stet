@@ -21,6 +21,11 @@ pub const options: listener.Options = listener.Options {
 }
 
 pub fn handle_connection(edit connection: listener.Connection, tokens: config.Tokens) {
+  // A client is sent nothing but a refusal, or the reply to its latest request.
+  claim before listener.Connection.send(_, sent) {
+    sent.starts_with("ERR ") or (last respond returned reply and sent == "{reply}\n")
+  }
+
   var role = Role.visitor
   loop {
     connection.mark_idle()  // A shutdown doesn't wait for a connection that is between requests.
@@ -53,6 +58,28 @@ fn respond(
   line: [u8],
   tokens: config.Tokens,
 ) -> Text {
+  // `WHERE` shows the saved stage and grower of the lot that was asked about, if there is one.
+  claim after protocol.parse returned :locate(name) {
+    last saved_state.Database<Mill>.state returned state and match state.lots.row(name) {
+      some(lot) => succeeds and result == "OK {name} {lot.stage.name} {lot.grower}"
+      none => fails Refusal.unknown_lot(name)
+    }
+  }
+
+  // `MACHINES` shows one saved state.
+  claim after protocol.parse returned :list_machines {
+    succeeds
+      and last saved_state.Database<Mill>.state returned state
+      and result == protocol.machines_reply(state)
+  }
+
+  // A command gets its `OK` only once it has been saved.
+  claim after protocol.parse returned :command(command) {
+    if succeeds {
+      save(command: command) returned _ and result == protocol.success_reply(command)
+    }
+  }
+
   match protocol.parse(line) {
     :sign_in(token) => {
       role = roles.sign_in(connection.socket, token, tokens)
