@@ -29,6 +29,12 @@ fn is_lot_name(text: Str) -> Bool {
     and text.bytes.all(c => c.is_letter() or c.is_digit() or c == '-')
 }
 
+// No lot's name can make its machine look empty, or be read as two words or two lines.
+pub proof fn names_are_plain(name: LotName) {
+  claim name != "" and name != "-"
+  claim every c in name.bytes { c > ' ' and c != '=' }
+}
+
 // Other clients are shown this text, so it mustn't be able to break a line or drive a terminal.
 fn is_grower(text: Str) -> Bool {
   text.size <= max_grower_size

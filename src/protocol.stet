@@ -7,6 +7,11 @@ pub type Request = sign_in(token: Text) | locate(name: LotName) | list_machines 
 pub type BadLine = unknown_command | bad_arguments
 
 pub fn parse(line: [u8]) -> Request {
+  // A request names just the lot and the machine that its line does.
+  claim if succeeds {
+    line.utf8() is some(sent) and is_worded_as(result, sent.words().list())
+  }
+
   text = line.utf8() else fail BadLine.unknown_command
   words = text.words().list()
   match words[..] {
@@ -19,6 +24,19 @@ pub fn parse(line: [u8]) -> Request {
     ["AUTH" | "WHERE" | "MACHINES" | "REGISTER" | "HANDOFF" | "CLEARED", ..] =>
       fail BadLine.bad_arguments
     else => fail BadLine.unknown_command
+  }
+}
+
+spec fn is_worded_as(request: Request, words: [Str]) -> Bool {
+  match request {
+    :sign_in(token) => words.size == 2 and words[0] == "AUTH" and words[1] == token
+    :locate(name) => words.size == 2 and words[0] == "WHERE" and words[1] == name
+    :list_machines => words.size == 1 and words[0] == "MACHINES"
+    :command(:register(name, _)) => words.size >= 3 and words[0] == "REGISTER" and words[1] == name
+    :command(:hand_off(name, machine)) =>
+      words.size == 3 and words[0] == "HANDOFF" and words[1] == name and words[2] == machine.name
+    :command(:confirm_cleared(name)) =>
+      words.size == 2 and words[0] == "CLEARED" and words[1] == name
   }
 }
 
