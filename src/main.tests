@@ -1,8 +1,10 @@
 // These tests run the real main on a simulated network, disk and clock.
+import fake_net
 import random
 import tasks
 import server/scenarios {
-  checkpoint, close, kill, power_loss, send_sigterm, set_disk_fault, start, wait, write_bytes,
+  checkpoint, close, count_files_containing, kill, power_loss, send_sigterm, set_disk_fault, start,
+  wait, write_bytes,
 }
 import ./model { Model }
 
@@ -303,6 +305,90 @@ test "the server doesn't start unless the tokens are for exactly the four roles"
     since = checkpoint()
     start([])
     expect since.exit_codes() == [2]
+  })
+}
+
+// ## What protects a role
+
+const public_address = "8.8.8.8"
+
+// Sends a token on a new connection from this address, and returns the reply. The named
+// connections won't do, since they all come from the loopback address.
+fn try_token(address: Str, token: Str) -> Text {
+  fake_net.at(address)
+  :ok(socket) = Net.connect("127.0.0.1", scenarios.port) else panic("the server is listening")
+  expect Net.write(socket, "AUTH {token}\n") is :sent
+
+  var reply = List<u8>()
+  expect Net.read(socket, edit reply, 100) is :ok(_)
+  if reply.starts_with("ERR ") { expect Net.read(socket, edit reply, 100) is :closed }
+  reply.utf8_lossy().trim_end()
+}
+
+test "a public address that keeps guessing short tokens is told to try later" {
+  with_server(() => {
+    guess = "x".repeat(15)
+    for _ in 0..30 { expect try_token(public_address, guess) == "ERR bad_token" }
+    expect try_token(public_address, guess) == "ERR try_later"
+    expect try_token("9.9.9.9", guess) == "ERR bad_token"
+    expect try_token(public_address, token_of("crusher")) == "OK crusher"
+
+    wait(2s)
+    expect try_token(public_address, guess) == "ERR bad_token"
+    expect try_token(public_address, guess) == "ERR try_later"
+  })
+}
+
+// README.md warns of this. It also means that nobody can lock a station out by guessing.
+test "nothing limits guesses from the mill's own network, or guesses of 16 bytes" {
+  (address, size) = each(("127.0.0.1", 1), ("192.168.1.20", 1), (public_address, 16))
+  with_server(() => {
+    for _ in 0..100 {
+      expect try_token(address, "x".repeat(size)) == "ERR bad_token"
+    }
+
+    expect try_token(address, token_of("crusher")) == "OK crusher"
+  })
+}
+
+test "a token under 16 bytes gets a warning, and a restart retires the one that it replaces" {
+  token = "x".repeat(each(1, 15, 16))
+  others = role_names[1..].map(role => "{role}:{token_of(role)}").join(",")
+  with_server(() => {
+    send_sigterm()
+    since = checkpoint()
+    start(["TOKENS=operator:{token},{others}"])
+    expect since.was_logged("TOKENS has a token under 16 bytes") == (token.size < 16)
+    expect try_token("127.0.0.1", token) == "OK operator"
+    expect try_token("127.0.0.1", token_of("operator")) == "ERR bad_token"
+  })
+}
+
+test "a near miss is refused like any other token, and no token is logged or saved" {
+  since = checkpoint()
+  with_server(() => {
+    token = token_of("crusher")
+    for guess in [
+      token.first_bytes(token.size - 1),
+      "{token}x",
+      token.upper_ascii(),
+      "crusher:{token}",
+      "x",
+    ] {
+      expect try_token("127.0.0.1", guess) == "ERR bad_token"
+    }
+
+    expect send("stranger", "AUTH crusher {token}") == "ERR bad_arguments"
+    expect send("stranger", token) == "ERR unknown_command"
+    register(["A"])
+    expect count_files_containing("Grower of A") > 0
+    set_disk_fault(:full)
+    expect send("crusher", "HANDOFF A crusher") == "ERR unconfirmed"
+
+    for role in role_names {
+      expect since.places_reached(token_of(role)) == []
+      expect count_files_containing(token_of(role)) == 0
+    }
   })
 }
 
