@@ -426,6 +426,39 @@ test "a line that's too long closes the connection" {
   })
 }
 
+test "a line has 30 seconds from its first byte, and one that takes longer is never run" {
+  with_server(() => {
+    register(["A"])
+    hand_off("crusher", "A", "crusher")
+    hand_off("crusher", "A", "malaxer")
+    wait(2m)
+
+    // The line comes in pieces, so that the station is never silent for long.
+    for piece in ["CLEAR", "ED", " A"] {
+      expect not write_bytes("crusher", piece, 9_900ms).is_closed()
+    }
+
+    if each(true, false) {
+      expect send("crusher", "") == "OK cleared A"
+    } else {
+      reply = write_bytes("crusher", " ", 1s)
+      expect reply.bytes() == ""
+      expect reply.is_closed()
+      expect send("grower", "MACHINES") == "OK crusher=A malaxer=A decanter=-"
+    }
+  })
+}
+
+test "a visitor may be silent for a minute, and a station for a day" {
+  (client, limit) = each(("grower", 1m), ("crusher", 24h))
+  with_server(() => {
+    expect send(client, "WHERE A") == "ERR unknown_lot A"
+    wait(limit - 3s, jumps: 10)
+    expect not write_bytes(client, "", 1s).is_closed()
+    expect write_bytes(client, "", 4s).is_closed()
+  })
+}
+
 test "a shutdown doesn't wait for an idle client" {
   with_server(() => {
     expect send("grower", "WHERE A") == "ERR unknown_lot A"

@@ -1,10 +1,13 @@
 #!/bin/bash
-# Runs the built server over real sockets: a race of many clients, a kill, the largest request and
-# a season of lots. The test runner sets PROGRAM and PORT, and LOTS can make the season longer.
+# Runs the built server over real sockets: a race of many clients, a kill, the largest request, a
+# season of lots, the records' permissions and a full server. The test runner sets PROGRAM and PORT,
+# and LOTS can make the season longer.
 set -e
+umask 000  # so that it's the server that keeps its records private
 trap 'kill "$pid" 2> /dev/null || true' EXIT
 
 racers=100
+few_files=128
 lots=${LOTS:-1000}
 
 token() { echo "secret-token-of-the-$1"; }
@@ -16,8 +19,12 @@ fail() { echo "$1" >&2; exit 1; }
 # Opens a connection, and puts its descriptor in `client`.
 connect() { exec {client}<> "/dev/tcp/127.0.0.1/$PORT"; }
 
+# $1, if given, is how many files the server may have open, which decides how many clients fit.
 start_server() {
-  "$PROGRAM" --listen "127.0.0.1:$PORT" --data records &
+  (
+    [ -z "$1" ] || ulimit -n "$1"
+    exec "$PROGRAM" --listen "127.0.0.1:$PORT" --data records
+  ) &
   pid=$!
   for _ in $(seq 300); do
     (connect) 2> /dev/null && break
@@ -26,11 +33,30 @@ start_server() {
   connect
 }
 
-# Sends the request $1 on the latest connection, and fails unless the reply is $2.
-expect_reply() {
+stop_server() {
+  kill "$pid"
+  wait "$pid" || fail "the server didn't exit cleanly on SIGTERM"
+}
+
+# A server inherits this script's open connections, and they would count against its files.
+hang_up() { for client in "$@"; do exec {client}>&-; done; }
+
+# Sends the request $1 on the latest connection, and puts the answer in `reply`.
+ask() {
   printf '%s\n' "$1" >&"$client"
   read -r -t 30 -u "$client" reply || reply='no reply'
+}
+
+expect_reply() {
+  ask "$1"
   [ "$reply" = "$2" ] || fail "$1 gave: $reply"
+}
+
+# `read` returns 1 at the end of its input, and more than 128 if it times out.
+expect_closed() {
+  code=0
+  read -r -t 30 -u "$client" reply || code=$?
+  [ $code = 1 ] || fail "the connection stayed open"
 }
 
 sign_in() { expect_reply "AUTH $(token "$1")" "OK $1"; }
@@ -68,6 +94,7 @@ timeout 60 "$PROGRAM" --listen 127.0.0.1:0 --data records || code=$?
 # The crusher is still occupied after a kill.
 kill -9 "$pid"
 wait "$pid" 2> /dev/null || true
+hang_up "${clients[@]}"
 start_server
 expect_reply MACHINES "OK crusher=$winner malaxer=- decanter=-"
 
@@ -88,5 +115,40 @@ done
 expect_reply "WHERE $name" "OK $name done $grower"
 expect_reply MACHINES "OK crusher=- malaxer=- decanter=-"
 
-kill "$pid"
-wait "$pid" || fail "the server didn't exit cleanly on SIGTERM"
+stop_server
+
+# No other user of the machine can read or change the records.
+[ -n "$(ls records)" ] || fail "there are no records"
+shared=$(ls -ld records records/* | grep -v '^....------' || true)
+[ -z "$shared" ] || fail "other users have access to: $shared"
+
+# A full server turns a newcomer away without running its request, and still serves its stations.
+start_server $few_files
+crusher=$client
+sign_in crusher
+visitors=()
+while [ ${#visitors[@]} -lt $few_files ]; do
+  connect
+  ask MACHINES
+  [ "$reply" = "OK crusher=- malaxer=- decanter=-" ] || break
+  visitors+=("$client")
+done
+[ "$reply" = "ERR busy" ] || fail "after ${#visitors[@]} visitors, the next got: $reply"
+expect_closed
+
+connect
+expect_reply "AUTH $(token operator)"$'\n'"REGISTER late Ana" "ERR busy"
+expect_closed
+client=$crusher
+expect_reply "WHERE late" "ERR unknown_lot late"
+
+# There's room again once the visitors have gone.
+hang_up "${visitors[@]}"
+for _ in $(seq 100); do
+  connect
+  ask "WHERE late"
+  [ "$reply" = "ERR busy" ] || break
+  sleep 0.1
+done
+[ "$reply" = "ERR unknown_lot late" ] || fail "after the visitors left, a newcomer got: $reply"
+stop_server
