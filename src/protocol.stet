@@ -76,6 +76,18 @@ pub fn success_reply(command: Command) -> Text {
 }
 
 pub fn refusal_reply(refusal: Refusal) -> Text {
+  // A refusal never reads as an `OK`, or as a repeat when it isn't one.
+  claim result.starts_with("ERR ")
+  claim match refusal {
+    :exists(name, grower) => result == "ERR exists {name} {grower}"
+    :already_granted(name, machine) => result == "ERR already_granted {name} {machine.name}"
+    :already_cleared(name, machine) => result == "ERR already_cleared {name} {machine.name}"
+    else => not result.starts_with("ERR exists") and not result.starts_with("ERR already")
+  }
+
+  // The refusal names the lot in the way.
+  claim if refusal is :occupied(_, occupant) { result.ends_with(" {occupant}") }
+
   match refusal {
     :not_allowed => "ERR not_allowed"
     :exists(name, grower) => "ERR exists {name} {grower}"

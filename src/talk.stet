@@ -21,9 +21,15 @@ pub const options: listener.Options = listener.Options {
 }
 
 pub fn handle_connection(edit connection: listener.Connection, tokens: config.Tokens) {
-  // A client is sent nothing but a refusal, or the reply to its latest request.
+  // A client is sent only the reply to its latest request, or an error that says nothing of the
+  // mill.
   claim before listener.Connection.send(_, sent) {
-    sent.starts_with("ERR ") or (last respond returned reply and sent == "{reply}\n")
+    (last respond returned reply and sent == "{reply}\n")
+      or sent == "ERR unknown_command\n"
+      or sent == "ERR bad_arguments\n"
+      or sent == "ERR bad_token\n"
+      or sent == "ERR try_later\n"
+      or sent == "ERR unconfirmed\n"
   }
 
   var role = Role.visitor
@@ -38,7 +44,6 @@ pub fn handle_connection(edit connection: listener.Connection, tokens: config.To
         BadLine(:unknown_command) => return connection.send("ERR unknown_command\n")
         BadLine(:bad_arguments) => "ERR bad_arguments"
         SignInFailure(reason) => return connection.send("ERR {reason.name}\n")
-        Refusal(refusal) => protocol.refusal_reply(refusal)
         error.Error(failure) => {
           Log.line("can't save a change: {failure}")
 
@@ -60,10 +65,12 @@ fn respond(
 ) -> Text {
   // `WHERE` shows the saved stage and grower of the lot that was asked about, if there is one.
   claim after protocol.parse returned :locate(name) {
-    last saved_state.Database<Mill>.state returned state and match state.lots.row(name) {
-      some(lot) => succeeds and result == "OK {name} {lot.stage.name} {lot.grower}"
-      none => fails Refusal.unknown_lot(name)
-    }
+    succeeds
+      and last saved_state.Database<Mill>.state returned state
+      and result == match state.lots.row(name) {
+        some(lot) => "OK {name} {lot.stage.name} {lot.grower}"
+        none => "ERR unknown_lot {name}"
+      }
   }
 
   // `MACHINES` shows one saved state.
@@ -73,10 +80,11 @@ fn respond(
       and result == protocol.machines_reply(state)
   }
 
-  // A command gets its `OK` only once it has been saved.
+  // A command gets its `OK` only once it has been saved, and otherwise the refusal that it met.
   claim after protocol.parse returned :command(command) {
     if succeeds {
-      save(command: command) returned _ and result == protocol.success_reply(command)
+      (save(command: command) returned _ and result == protocol.success_reply(command))
+        or any save failed Refusal(refusal) { result == protocol.refusal_reply(refusal) }
     }
   }
 
@@ -86,10 +94,13 @@ fn respond(
       connection.idle_timeout = signed_in_idle_timeout
       "OK {role.name()}"
     }
-    :locate(name) => protocol.location_reply(name, database.state().lot(name))
+    :locate(name) => {
+      lot = database.state().lot(name) catch refusal { return protocol.refusal_reply(refusal) }
+      protocol.location_reply(name, lot)
+    }
     :list_machines => protocol.machines_reply(database.state())
     :command(command) => {
-      save(role, command)
+      save(role, command) catch Refusal(refusal) { return protocol.refusal_reply(refusal) }
       protocol.success_reply(command)
     }
   }
@@ -101,6 +112,9 @@ fn save(role: Role, command: Command) {
   claim if succeeds {
     Mill.apply returned _ and saved_state.Database.change returned _
   }
+
+  // The store doesn't claim that it passes a failure on unchanged, so this can't be proved.
+  tested claim if fails Refusal(refusal) { Mill.apply failed refusal }
 
   database.change(rules.no_caller(), (state, _) => {
     // `Mill.apply` makes the whole of the change, so its claims hold of what's saved.
