@@ -7,6 +7,9 @@
   Here every lot waits for the one before it, whoever grew it.
 - **What if a batch is spoiled, or a station's terminal breaks?** The spec gives no override, so
   there's none. Someone has to sign in as that station, and send its handoffs and confirmations.
+- **Should a short token stop the server from starting?** Nothing limits guesses on the mill's own
+  network, so a short token leaves its role open. Here it only gets a warning, since refusing it
+  could keep a working mill from restarting.
 
 ## Rules that must always hold
 1. **My olives never go into a machine that still has someone else's batch.** A handoff is refused
@@ -19,13 +22,18 @@
 5. **When two requests race for one machine, only one wins.**
 6. **My lot stays mine.** Only the operator registers lots, and a lot's name is never given to
    another.
+7. **My lot moves only when the right station asks about it.** It isn't done until the decanter says so.
+8. **What the server says is true.** A station may act on `already_granted`, `already_cleared`,
+   `WHERE` and `MACHINES`, and the operator on `exists`.
+9. **Nobody acts in a role without its token.**
 
 ## Other rules
 - A lot's name is 1 to 64 ASCII letters, digits and dashes, and doesn't begin with a dash. Case
   matters, there and in commands.
 - A grower is the rest of the line, with single spaces: at most 200 bytes, with no control
   characters. Anyone who knows a lot's name can read it.
-- A line may have 1,024 bytes, and has to arrive within 30 seconds of its first byte.
+- A line may have 1,024 bytes, and has to arrive within 30 seconds of its first byte. A slower
+  one isn't run, and its connection is closed with no reply.
 - Waiting lots aren't a queue, so the crusher may take any of them. A refused handoff reserves nothing.
 - A lot can't be renamed or canceled. One that was registered by mistake just stays waiting.
 - Several connections may have one role. A role lasts until the connection ends or signs in again.

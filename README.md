@@ -11,8 +11,8 @@ Build it with `stet build`. Then give each role a token, and start it:
     tmp/main --listen 127.0.0.1:7000 --data data
 
 **A new data folder means that every machine is empty.** So after the first start, also set
-`DATA_THERE=1`, and the server will refuse a wrong or unmounted folder. Tokens travel in plain text,
-so keep the server on the mill's own network.
+`DATA_THERE=1`, and the server will refuse a wrong or unmounted folder. Only the server's user can
+read the records. It makes a new folder private too, but leaves an existing one's permissions alone.
 
 To try it, run this in another bash shell:
 
@@ -31,6 +31,19 @@ To try it, run this in another bash shell:
     ask CLEARED A17                   # ERR already_cleared A17 crusher
     ask WHERE A17                     # OK A17 malaxer Ana Ruiz
     ask MACHINES                      # OK crusher=B4 malaxer=A17 decanter=-
+
+## What protects a role
+**Only that its token is secret and can't be guessed.** Whoever has a station's token can confirm
+that its machine is clear, from anywhere that reaches the server.
+- **Make each token from 16 random bytes,** as above. The server starts with any token, even one
+  letter, and only logs a warning about one that's under 16 bytes.
+- **Don't count on a limit on guesses.** There's none for the loopback address or a private network,
+  such as the mill's own, and none anywhere for guesses of 16 bytes or more. `ERR try_later` is only
+  for a public address that sends shorter tokens: after 30 wrong ones, it gets one try every 2 seconds.
+- **Keep the server on a network that you trust.** Tokens travel in plain text, so anyone who can
+  watch the traffic can copy them. And anyone who can connect can fill the server, after which a
+  station that reconnects gets `ERR busy`. One that's already connected is still served.
+- **To retire a token,** change TOKENS and restart the server, which also ends every connection.
 
 ## The protocol
 A request is one line of UTF-8 that ends in LF or CR LF, and gets one line in reply.
@@ -63,34 +76,60 @@ malaxer send that after they've handed the lot on, and the decanter's makes the 
 | `ERR bad_arguments` | A word is missing, extra or malformed. |
 
 The server closes the connection after `ERR unknown_command`, `ERR too_long`, `ERR bad_token`,
-`ERR try_later` (too many wrong tokens), `ERR busy` (too many connections) and `ERR unconfirmed`
-(a save failed).
+`ERR try_later` (too many short, wrong tokens from a public address), `ERR busy` (too many
+connections) and `ERR unconfirmed` (a save failed).
 
 After `ERR unconfirmed` or a lost reply, the command may or may not have been saved. Reconnect, sign
 in and send it again. That's always safe, and `already_granted`, `already_cleared` or `exists` with
-your grower tells you that it was saved before.
+your grower tells you that it was saved before. `already_granted` stays the reply after the lot has
+moved on, so ask `WHERE` if you need to know that it's still there.
 
 ## What's proved
-These are about the commands once they've been parsed, and assume that Stet's store works.
-- Two lots are never in one machine, and a machine with a lot in it never looks empty.
-- A handoff is granted only into an empty machine, and leaves it occupied. When the right station
-  asks for a lot's next machine, it's granted if that's empty, and otherwise the refusal has the lot
-  that's in the way.
-- Nothing frees a machine but its own station's confirmation about the lot that occupies it, and that
-  always frees it once the lot has moved on. A refused command changes nothing.
-- Every lot starts as waiting, goes through the stages in order, keeps its grower and is never
-  removed. Only the operator registers one.
-- Only a parsed command changes the records, so a dropped connection or a timeout can't.
+The proofs assume that Stet's store, listener and token check work, and that the records were made
+by this server. They don't cover running out of memory or time.
 
-The order of the stages, entering only an empty machine and freeing one only after its lot has moved
-on are also checked on every change, before it's saved.
+**Of every command** (src/mill.stet, with its terms in src/promises.stet and src/custody.stet):
+- Two lots are never in one machine, and a machine with a lot in it never looks empty.
+- Nothing fills a machine but a handoff of that very lot, which is granted only if it's empty.
+- Nothing frees a machine but its own station's confirmation about the lot that occupies it.
+- Every lot starts as waiting, keeps its grower and is never removed. Only the operator registers one.
+- A lot moves one stage at a time, and only when the right station asks about that very lot. It's
+  done only on the decanter's confirmation.
+- Every proper request is accepted and carried out: the operator's with a new name, the right
+  station's for a lot's next machine when that's empty, and a station's confirmation of its occupant
+  once that has been handed on or is in the decanter. All others are refused, and change nothing.
+- When the right station asks for a lot's next machine and it's occupied, the refusal has the lot
+  that's in the way.
+- Each refusal is true, and is about the request that got it. From a role that may send them, a
+  handoff gets `already_granted` and a confirmation gets `already_cleared` exactly when that request
+  was accepted before, and `exists` has the grower whose lot has that name.
+
+**Of every connection** (src/main.stet, src/talk.stet, src/roles.stet and src/protocol.stet):
+- Only a whole line from a client changes the records, so a dropped connection or a timeout can't.
+  The command has the lot and the machine that the line names.
+- A command runs with the role of its own connection's latest sign-in, or as a visitor's if there was
+  none. A client gets a role only if the token check says that the token it sent is that role's.
+- A command gets its `OK` only after the store has reported it saved.
+- `WHERE` shows the lot's saved stage and grower, or `unknown_lot` if there's no such lot. `MACHINES`
+  shows each machine's saved occupant, and a dash only for an empty one.
+- No refusal is worded as an `OK`, or as a repeat when it isn't one. `ERR occupied` ends with the lot
+  in the way.
+
+## What's also checked as it runs
+Before a change is saved, the server checks that lots keep their growers and their order of stages,
+that a lot enters only an empty machine, that a new occupant is really in its machine, and that a
+machine is freed only after its lot has moved on. It's proved that no command fails these checks.
 
 ## What's only tested
-- That racing requests take effect one at a time, which the store sees to.
-- That a confirmed change survives a crash, a power cut or a failing disk, and that half a line is
-  never run.
-- Parsing, that each command reaches its function, the wording of replies, signing in, and which
-  station may ask for which handoff. The server is compared with a plain model on requests in random
+- That racing requests take effect one at a time, which the store sees to, and that the store hands
+  a command's refusal back unchanged.
+- That whatever got an `OK` survives a crash, a power cut or a failing disk, and that nobody is told
+  of a handoff that those could still undo.
+- That a well-formed line is understood and gets a reply, that a grower's name is read correctly, and
+  the rest of the replies' wording. The server is compared with a plain model on requests in random
   order.
+- Reading TOKENS, comparing tokens, the limit on guesses and where there's none, and that no token is
+  logged, saved or hinted at in a refusal. How long a refusal takes isn't tested.
+- The limits on a line's size and time, on silence and on connections, and the records' permissions.
 
 The server can't see the machines. If a station confirms a batch that's still there, it's believed.
