@@ -283,6 +283,21 @@ test "a wrong token closes the connection, even one that was signed in" {
   })
 }
 
+// One terminal may speak for several stations in turn, and `CLEARED` doesn't name its machine.
+test "a malformed sign-in doesn't leave the next confirmation to the previous station" {
+  line = each("AUTH", "AUTH ", "AUTH malaxer {token_of("malaxer")}")
+  with_server(() => {
+    register(["A"])
+    hand_off("crusher", "A", "crusher")
+    hand_off("crusher", "A", "malaxer")
+    hand_off("malaxer", "A", "decanter")
+    reply = write_bytes("crusher", "{line}\nCLEARED A\n", 1s)
+    expect send("grower", "MACHINES") == "OK crusher=A malaxer=A decanter=A"
+    expect reply.bytes() == "ERR bad_token\n"
+    expect reply.is_closed()
+  })
+}
+
 test "a role ends with its connection, or at the next sign-in" {
   with_server(() => {
     sign_in("operator", "crusher")
@@ -361,6 +376,17 @@ test "a token under 16 bytes gets a warning, and a restart retires the one that 
     expect since.was_logged("TOKENS has a token under 16 bytes") == (token.size < 16)
     expect try_token("127.0.0.1", token) == "OK operator"
     expect try_token("127.0.0.1", token_of("operator")) == "ERR bad_token"
+  })
+}
+
+test "a token may have spaces in it, and may fill the line" {
+  token: Text =
+    each("six words make a long passphrase", "two  spaces  at  a  time", "x".repeat(1_019))
+  others = role_names[1..].map(role => "{role}:{token_of(role)}").join(",")
+  with_server(() => {
+    send_sigterm()
+    start(["TOKENS=operator:{token},{others}"])
+    expect send("terminal", "AUTH {token}") == "OK operator"
   })
 }
 
