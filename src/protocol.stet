@@ -12,6 +12,11 @@ pub fn parse(line: [u8]) -> Request {
     line.utf8() is some(sent) and is_worded_as(result, sent.words().list())
   }
 
+  // Every attempt to sign in counts as one, so that none can leave the client in its old role.
+  claim if line.utf8() is some(sent) and sent.words().list() is ["AUTH", ..] {
+    succeeds and result is :sign_in(_)
+  }
+
   text = line.utf8() else fail BadLine.unknown_command
   words = text.words().list()
   match words[..] {

@@ -23,6 +23,12 @@ test "a grower's name can't drive another client's terminal" {
   expect parse("REGISTER A Ana\u{2028}OK") fails :bad_arguments
 }
 
+// TOKENS may hold any token that has no whitespace around it, and fits on one line.
+test "any token reaches the token check as it was sent" (first: Text, second: Text) {
+  token = "<{first}{each("", " ", "  ")}{second}>"
+  expect parse("AUTH {token}") == :sign_in(token)
+}
+
 test "no line makes the parser panic" (line: List<u8>) {
   _ = parse(line) catch _ { return }
 }

@@ -63,6 +63,14 @@ fn respond(
   line: [u8],
   tokens: config.Tokens,
 ) -> Text {
+  // Every sign-in goes to the token check, and its `OK` names the role that it was given.
+  claim after protocol.parse returned :sign_in(token) {
+    roles.sign_in(token: token) called
+      and if succeeds {
+        last roles.sign_in returned given and result == "OK {given.name()}"
+      }
+  }
+
   // `WHERE` shows the saved stage and grower of the lot that was asked about, if there is one.
   claim after protocol.parse returned :locate(name) {
     succeeds
