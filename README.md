@@ -59,6 +59,9 @@ A request is one line of UTF-8 that ends in LF or CR LF, and gets one line in re
 | `HANDOFF lot decanter` | the malaxer | `OK granted lot decanter` |
 | `CLEARED lot` | a station, about its own machine | `OK cleared lot` |
 
+A token is the rest of the line, so it may have spaces, and has to fit in 1,019 bytes. A wrong or
+missing one gets `ERR bad_token`.
+
 A lot's stages are `waiting`, `crusher`, `malaxer`, `decanter` and `done`. It occupies a machine
 from its handoff until that station sends `CLEARED`, even if it has moved on. The crusher and the
 malaxer send that after they've handed the lot on, and the decanter's makes the lot `done`.
@@ -109,6 +112,7 @@ by this server. They don't cover running out of memory or time.
   The command has the lot and the machine that the line names.
 - A command runs with the role of its own connection's latest sign-in, or as a visitor's if there was
   none. A client gets a role only if the token check says that the token it sent is that role's.
+- Every `AUTH` line goes to the token check, and no command is run after one that fails.
 - A command gets its `OK` only after the store has reported it saved.
 - `WHERE` shows the lot's saved stage and grower, or `unknown_lot` if there's no such lot. `MACHINES`
   shows each machine's saved occupant, and a dash only for an empty one.

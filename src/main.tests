@@ -399,12 +399,14 @@ test "a near miss is refused like any other token, and no token is logged or sav
       "{token}x",
       token.upper_ascii(),
       "crusher:{token}",
+      "crusher {token}",
+      "{token} x",
+      "",
       "x",
     ] {
       expect try_token("127.0.0.1", guess) == "ERR bad_token"
     }
 
-    expect send("stranger", "AUTH crusher {token}") == "ERR bad_arguments"
     expect send("stranger", token) == "ERR unknown_command"
     register(["A"])
     expect count_files_containing("Grower of A") > 0

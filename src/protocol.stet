@@ -8,9 +8,7 @@ pub type BadLine = unknown_command | bad_arguments
 
 pub fn parse(line: [u8]) -> Request {
   // A request names just the lot and the machine that its line does.
-  claim if succeeds {
-    line.utf8() is some(sent) and is_worded_as(result, sent.words().list())
-  }
+  claim if succeeds { line.utf8() is some(sent) and is_worded_as(result, sent) }
 
   // Every attempt to sign in counts as one, so that none can leave the client in its old role.
   claim if line.utf8() is some(sent) and sent.words().list() is ["AUTH", ..] {
@@ -20,21 +18,22 @@ pub fn parse(line: [u8]) -> Request {
   text = line.utf8() else fail BadLine.unknown_command
   words = text.words().list()
   match words[..] {
-    ["AUTH", token] => :sign_in(token)
+    ["AUTH", ..] => :sign_in(text.trim().trim_prefix("AUTH").trim())  // A token may have spaces.
     ["WHERE", name] => :locate(parse_lot_name(name))
     ["MACHINES"] => :list_machines
     ["REGISTER", name, _, ..] => :command(:register(parse_lot_name(name), parse_grower(words[2..])))
     ["HANDOFF", name, machine] => :command(:hand_off(parse_lot_name(name), parse_machine(machine)))
     ["CLEARED", name] => :command(:confirm_cleared(parse_lot_name(name)))
-    ["AUTH" | "WHERE" | "MACHINES" | "REGISTER" | "HANDOFF" | "CLEARED", ..] =>
-      fail BadLine.bad_arguments
+    ["WHERE" | "MACHINES" | "REGISTER" | "HANDOFF" | "CLEARED", ..] => fail BadLine.bad_arguments
     else => fail BadLine.unknown_command
   }
 }
 
-spec fn is_worded_as(request: Request, words: [Str]) -> Bool {
+spec fn is_worded_as(request: Request, line: Str) -> Bool {
+  words = line.words().list()
   match request {
-    :sign_in(token) => words.size == 2 and words[0] == "AUTH" and words[1] == token
+    :sign_in(token) =>
+      words.size >= 1 and words[0] == "AUTH" and line.trim().trim_prefix("AUTH").trim() == token
     :locate(name) => words.size == 2 and words[0] == "WHERE" and words[1] == name
     :list_machines => words.size == 1 and words[0] == "MACHINES"
     :command(:register(name, _)) => words.size >= 3 and words[0] == "REGISTER" and words[1] == name
