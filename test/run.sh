@@ -1,13 +1,14 @@
 #!/bin/bash
 # Runs the built server over real sockets: a race of many clients, a kill, the largest request, a
-# season of lots, the records' permissions and a full server. The test runner sets PROGRAM and PORT,
-# and LOTS can make the season longer.
+# season of lots, the records' permissions, a full server and a flood. The test runner sets PROGRAM
+# and PORT, and LOTS can make the season longer.
 set -e
 umask 000  # so that it's the server that keeps its records private
 trap 'kill "$pid" 2> /dev/null || true' EXIT
 
 racers=100
 few_files=128
+little_memory=32M
 lots=${LOTS:-1000}
 
 token() { echo "secret-token-of-the-$1"; }
@@ -60,6 +61,19 @@ expect_closed() {
 }
 
 sign_in() { expect_reply "AUTH $(token "$1")" "OK $1"; }
+
+# Connects visitors until the server is full, which has to be before there are $1 of them.
+fill_server() {
+  visitors=()
+  while [ ${#visitors[@]} -lt "$1" ]; do
+    connect
+    ask MACHINES
+    [ "$reply" = "OK crusher=- malaxer=- decanter=-" ] || break
+    visitors+=("$client")
+  done
+  [ "$reply" = "ERR busy" ] || fail "after ${#visitors[@]} visitors, the next got: $reply"
+  expect_closed
+}
 
 # Takes the lot $1 from the crusher to the end, and clears each machine behind it.
 finish_lot() {
@@ -126,15 +140,7 @@ shared=$(ls -ld records records/* | grep -v '^....------' || true)
 start_server $few_files
 crusher=$client
 sign_in crusher
-visitors=()
-while [ ${#visitors[@]} -lt $few_files ]; do
-  connect
-  ask MACHINES
-  [ "$reply" = "OK crusher=- malaxer=- decanter=-" ] || break
-  visitors+=("$client")
-done
-[ "$reply" = "ERR busy" ] || fail "after ${#visitors[@]} visitors, the next got: $reply"
-expect_closed
+fill_server $few_files
 
 connect
 expect_reply "AUTH $(token operator)"$'\n'"REGISTER late Ana" "ERR busy"
@@ -152,3 +158,28 @@ for _ in $(seq 100); do
 done
 [ "$reply" = "ERR unknown_lot late" ] || fail "after the visitors left, a newcomer got: $reply"
 stop_server
+
+# Visitors who ask for long replies and never read them can't use up the server's memory.
+hang_up $operator $crusher $malaxer $decanter
+STET_MEMORY=$little_memory start_server 2> flood.log
+for role in operator crusher malaxer decanter; do connect; sign_in $role; declare "$role=$client"; done
+client=$operator
+expect_reply "REGISTER A $grower" "OK registered A"
+fill_server 900
+
+# The server is paused so that it finds all their requests waiting at once.
+requests=$(printf 'WHERE A\n%.0s' $(seq 2000))
+kill -STOP "$pid"
+for client in "${visitors[@]}"; do echo "$requests" >&"$client"; done
+kill -CONT "$pid"
+
+for i in $(seq 20); do
+  client=$operator
+  expect_reply "REGISTER flood-$i Ana" "OK registered flood-$i"
+  client=$crusher
+  expect_reply "HANDOFF flood-$i crusher" "OK granted flood-$i crusher"
+  finish_lot "flood-$i"
+done
+hang_up "${visitors[@]}"
+stop_server
+if grep -E 'memory is short|task stopped' flood.log; then fail "the flood used up the memory"; fi
