@@ -1,6 +1,6 @@
 #!/bin/bash
 # Runs the built server over real sockets: a race of many clients, a kill, the largest request, a
-# season of lots, the records' permissions, a full server and a flood. The test runner sets PROGRAM
+# season of lots, the records' permissions, a full server and floods. The test runner sets PROGRAM
 # and PORT, and LOTS can make the season longer.
 set -e
 umask 000  # so that it's the server that keeps its records private
@@ -62,6 +62,11 @@ expect_closed() {
 
 sign_in() { expect_reply "AUTH $(token "$1")" "OK $1"; }
 
+# Gives each role a connection, in a variable that's named after it.
+sign_in_all() {
+  for role in operator crusher malaxer decanter; do connect; sign_in $role; declare -g "$role=$client"; done
+}
+
 # Connects visitors until the server is full, which has to be before there are $1 of them.
 fill_server() {
   visitors=()
@@ -85,6 +90,15 @@ finish_lot() {
   expect_reply "CLEARED $1" "OK cleared $1"
   client=$decanter
   expect_reply "CLEARED $1" "OK cleared $1"
+}
+
+# Registers the lot $1, and takes it through the empty mill.
+process_lot() {
+  client=$operator
+  expect_reply "REGISTER $1 Ana" "OK registered $1"
+  client=$crusher
+  expect_reply "HANDOFF $1 crusher" "OK granted $1 crusher"
+  finish_lot "$1"
 }
 
 start_server
@@ -112,7 +126,7 @@ hang_up "${clients[@]}"
 start_server
 expect_reply MACHINES "OK crusher=$winner malaxer=- decanter=-"
 
-for role in operator crusher malaxer decanter; do connect; sign_in $role; declare "$role=$client"; done
+sign_in_all
 finish_lot "$winner"
 
 # A season of lots, each with the longest name and grower, registered by the longest line.
@@ -129,6 +143,9 @@ done
 expect_reply "WHERE $name" "OK $name done $grower"
 expect_reply MACHINES "OK crusher=- malaxer=- decanter=-"
 
+# A short name with the longest grower gets the most reply for the least request, for the floods below.
+client=$operator
+expect_reply "REGISTER A $grower" "OK registered A"
 stop_server
 
 # No other user of the machine can read or change the records.
@@ -159,27 +176,32 @@ done
 [ "$reply" = "ERR unknown_lot late" ] || fail "after the visitors left, a newcomer got: $reply"
 stop_server
 
-# Visitors who ask for long replies and never read them can't use up the server's memory.
-hang_up $operator $crusher $malaxer $decanter
-STET_MEMORY=$little_memory start_server 2> flood.log
-for role in operator crusher malaxer decanter; do connect; sign_in $role; declare "$role=$client"; done
-client=$operator
-expect_reply "REGISTER A $grower" "OK registered A"
-fill_server 900
+# Fills a server that has little memory with visitors, who each send the line $1 over and over, and
+# read nothing. The stations have to be served meanwhile, and the memory mustn't run short.
+floods=0
+survive_flood() {
+  hang_up $operator $crusher $malaxer $decanter
+  STET_MEMORY=$little_memory start_server 2> flood.log
+  sign_in_all
+  fill_server 900
 
-# The server is paused so that it finds all their requests waiting at once.
-requests=$(printf 'WHERE A\n%.0s' $(seq 2000))
-kill -STOP "$pid"
-for client in "${visitors[@]}"; do echo "$requests" >&"$client"; done
-kill -CONT "$pid"
+  # The server is paused so that it finds all their requests waiting at once.
+  requests=$(yes "$1" | head -c 32000)
+  kill -STOP "$pid"
+  for client in "${visitors[@]}"; do printf '%s' "$requests" >&"$client"; done
+  kill -CONT "$pid"
 
-for i in $(seq 20); do
-  client=$operator
-  expect_reply "REGISTER flood-$i Ana" "OK registered flood-$i"
-  client=$crusher
-  expect_reply "HANDOFF flood-$i crusher" "OK granted flood-$i crusher"
-  finish_lot "flood-$i"
-done
-hang_up "${visitors[@]}"
-stop_server
-if grep -E 'memory is short|task stopped' flood.log; then fail "the flood used up the memory"; fi
+  floods=$((floods + 1))
+  for i in $(seq 20); do process_lot "flood-$floods-$i"; done
+  hang_up "${visitors[@]}"
+  stop_server
+  if grep -E 'memory is short|task stopped' flood.log; then fail "a flood of ${1:0:20} used up the memory"; fi
+}
+
+# These are each kind of line that leaves a visitor connected, with the longest reply first.
+survive_flood "WHERE A"
+survive_flood "WHERE nobody"
+survive_flood MACHINES
+survive_flood "CLEARED A"
+survive_flood WHERE
+survive_flood "REGISTER A$(printf ' a%.0s' $(seq 507))"
