@@ -38,4 +38,6 @@
 - A lot can't be renamed or canceled. One that was registered by mistake just stays waiting.
 - Several connections may have one role. A role lasts until the connection ends or signs in again.
 - A silent connection is closed after a minute, or after 24 hours if it has signed in.
+- The server admits one connection for each 256 KB of its memory limit, or fewer if it's short of
+  file descriptors.
 - TOKENS has to name all four roles and no others, or the server doesn't start.

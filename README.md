@@ -135,5 +135,6 @@ machine is freed only after its lot has moved on. It's proved that no command fa
 - Reading TOKENS, comparing tokens, the limit on guesses and where there's none, and that no token is
   logged, saved or hinted at in a refusal. How long a refusal takes isn't tested.
 - The limits on a line's size and time, on silence and on connections, and the records' permissions.
+- That visitors who flood the server with requests can't use up its memory or cut off a station.
 
 The server can't see the machines. If a station confirms a batch that's still there, it's believed.

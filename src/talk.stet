@@ -18,6 +18,10 @@ const signed_in_idle_timeout = 24h
 pub const options: listener.Options = listener.Options {
   request_read_timeout: 30s,
   shutdown_timeout: 4s,
+
+  // This decides how many clients are let in. One that sends many requests at once holds about
+  // 90 KB, most of it replies that haven't been sent yet.
+  memory_per_connection: 128 << 10,
 }
 
 pub fn handle_connection(edit connection: listener.Connection, tokens: config.Tokens) {
