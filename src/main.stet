@@ -36,6 +36,10 @@ claim before protocol.parse(line) inside talk.handle_connection {
 
 claim never uses saved_state.Database.change except [talk.save]
 
+// After either of these, the store reports success for a change that it hasn't saved.
+claim never uses saved_state.Tx.rollback
+claim never uses saved_state.Tx.dry_run
+
 // Follows growers' olives through a mill. A new data folder means that every machine is empty, so
 // after the first start set DATA_THERE=1, which refuses a folder that has no records.
 data Options is cli.Cli {

@@ -36,6 +36,13 @@ pub fn handle_connection(edit connection: listener.Connection, tokens: config.To
       or sent == "ERR unconfirmed\n"
   }
 
+  claim never uses Net.write except [listener.Connection.send, listener.Connection.read_line]
+
+  // No line is run after one whose sign-in failed, or whose save may have.
+  claim before respond(_, _, _, _) {
+    respond never failed SignInFailure(_) and respond never failed error.Error(_)
+  }
+
   var role = Role.visitor
   loop {
     connection.mark_idle()  // A shutdown doesn't wait for a connection that is between requests.
@@ -138,6 +145,9 @@ fn save(role: Role, command: Command) {
 }
 
 pub fn send_goodbye(socket: net.Conn, reason: listener.EndReason) {
+  // A last word is never taken for an `OK`, or for a refusal that says something of the mill.
+  claim before Net.write(_, sent) { sent == "ERR busy\n" or sent == "ERR too_long\n" }
+
   match reason {
     :full => _ = Net.write(socket, "ERR busy\n")
     :too_long => _ = Net.write(socket, "ERR too_long\n")
