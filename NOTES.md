@@ -1,6 +1,15 @@
 # Notes
 
 ## Open questions
+- **Should a handoff of a lot that has left the machine get a refusal of its own?** Here it gets
+  `already_granted`, like any repeat, even if another grower's batch is now in that machine. A
+  mistyped or reused name gets it too, and a station that pours on that word alone would mix two
+  batches. A new refusal would be safer, but the stations would have to learn it.
+- **Should the server refuse to start without records, unless it's told that the mill is new?** Here
+  it starts with a warning, and shows every machine as empty, unless `DATA_THERE=1` is set. So a
+  restart on the wrong folder breaks rule 3. The alternative is a flag for the very first start.
+- **Should places be kept for the stations?** Here visitors can take every connection, and a station
+  that reconnects then gets `ERR busy`. The alternatives are a limit on visitors, or a port for them.
 - **Which station asks for a handoff?** The spec says only that stations do. Here it's the station
   that has the lot, since it knows when its work is done. The crusher also asks for a waiting lot.
 - **May two lots of one grower share a machine?** The spec speaks of "the previous grower's batch".
@@ -23,15 +32,17 @@
 6. **My lot stays mine.** Only the operator registers lots, and a lot's name is never given to
    another.
 7. **My lot moves only when the right station asks about it.** It isn't done until the decanter says so.
-8. **What the server says is true.** A station may act on `already_granted`, `already_cleared`,
-   `WHERE` and `MACHINES`, and the operator on `exists`.
+8. **What the server says is true.** `WHERE` and `MACHINES` show the mill as it is. `exists`,
+   `already_granted` and `already_cleared` say what happened before, however long ago.
 9. **Nobody acts in a role without its token.**
 
 ## Other rules
 - A lot's name is 1 to 64 ASCII letters, digits and dashes, and doesn't begin with a dash. Case
   matters, there and in commands.
 - A grower is the rest of the line, with single spaces: at most 200 bytes, with no control
-  characters. Anyone who knows a lot's name can read it.
+  characters or marks that change the direction of text. A tab or a lone CR counts as a space. Anyone
+  who knows a lot's name can read it.
+- A line that's blank or isn't UTF-8 gets `ERR unknown_command`.
 - A line may have 1,024 bytes, and has to arrive within 30 seconds of its first byte. A slower
   one isn't run, and its connection is closed with no reply.
 - Waiting lots aren't a queue, so the crusher may take any of them. A refused handoff reserves nothing.

@@ -14,6 +14,9 @@ Build it with `stet build`. Then give each role a token, and start it:
 `DATA_THERE=1`, and the server will refuse a wrong or unmounted folder. Only the server's user can
 read the records. It makes a new folder private too, but leaves an existing one's permissions alone.
 
+**After you restore or repair the records, compare `MACHINES` with the real machines.** An older copy
+lacks the latest handoffs. So does a file that lost its end after a crash, and the server starts on it.
+
 To try it, run this in another bash shell:
 
     exec 3<> /dev/tcp/127.0.0.1/7000
@@ -84,12 +87,15 @@ connections) and `ERR unconfirmed` (a save failed).
 
 After `ERR unconfirmed` or a lost reply, the command may or may not have been saved. Reconnect, sign
 in and send it again. That's always safe, and `already_granted`, `already_cleared` or `exists` with
-your grower tells you that it was saved before. `already_granted` stays the reply after the lot has
-moved on, so ask `WHERE` if you need to know that it's still there.
+your grower tells you that it was saved before.
+
+**`already_granted` isn't leave to pour.** It stays the reply after the lot has moved on and another
+has taken the machine, so a mistyped name or last season's can get it. Pour only if `MACHINES` shows
+your lot in that machine.
 
 ## What's proved
-The proofs assume that Stet's store, listener and token check work, and that the records were made
-by this server. They don't cover running out of memory or time.
+The proofs assume that Stet's store, listener and token check work, and that the server is started
+on the records that it last saved. They don't cover running out of memory or time.
 
 **Of every command** (src/mill.stet, with its terms in src/promises.stet and src/custody.stet):
 - Two lots are never in one machine, and a machine with a lot in it never looks empty.
@@ -98,9 +104,10 @@ by this server. They don't cover running out of memory or time.
 - Every lot starts as waiting, keeps its grower and is never removed. Only the operator registers one.
 - A lot moves one stage at a time, and only when the right station asks about that very lot. It's
   done only on the decanter's confirmation.
-- Every proper request is accepted and carried out: the operator's with a new name, the right
-  station's for a lot's next machine when that's empty, and a station's confirmation of its occupant
-  once that has been handed on or is in the decanter. All others are refused, and change nothing.
+- Unless its save fails, every proper request is accepted and carried out: the operator's with a new
+  name, the right station's for a lot's next machine when that's empty, and a station's confirmation
+  of its occupant once that has been handed on or is in the decanter. All others are refused, and
+  change nothing.
 - When the right station asks for a lot's next machine and it's occupied, the refusal has the lot
   that's in the way.
 - Each refusal is true, and is about the request that got it. From a role that may send them, a
@@ -112,7 +119,7 @@ by this server. They don't cover running out of memory or time.
   The command has the lot and the machine that the line names.
 - A command runs with the role of its own connection's latest sign-in, or as a visitor's if there was
   none. A client gets a role only if the token check says that the token it sent is that role's.
-- Every `AUTH` line goes to the token check, and no command is run after one that fails.
+- Every `AUTH` request goes to the token check. No line is run after a failed sign-in or save.
 - A command gets its `OK` only after the store has reported it saved.
 - `WHERE` shows the lot's saved stage and grower, or `unknown_lot` if there's no such lot. `MACHINES`
   shows each machine's saved occupant, and a dash only for an empty one.
@@ -130,8 +137,8 @@ machine is freed only after its lot has moved on. It's proved that no command fa
 - That whatever got an `OK` survives a crash, a power cut or a failing disk, and that nobody is told
   of a handoff that those could still undo.
 - That a well-formed line is understood and gets a reply, that a grower's name is read correctly, and
-  the rest of the replies' wording. The server is compared with a plain model on requests in random
-  order.
+  the rest of the replies' wording, such as the names in an `OK granted` and the machine in an
+  `ERR occupied`. The server is compared with a plain model on requests in random order.
 - Reading TOKENS, comparing tokens, the limit on guesses and where there's none, and that no token is
   logged, saved or hinted at in a refusal. How long a refusal takes isn't tested.
 - The limits on a line's size and time, on silence and on connections, and the records' permissions.
