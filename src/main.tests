@@ -555,6 +555,23 @@ test "a station that drops before its reply comes can ask again" {
   })
 }
 
+test "a confirmation that outlives its connection shows only once it's saved, and then in full" {
+  with_server(() => {
+    register(["A"])
+    bring_to_malaxer("A")
+    hand_off("malaxer", "A", "decanter")
+    set_disk_fault(:slow(2s))
+    expect write_bytes("decanter", "CLEARED A\n", 10ms).bytes() == ""
+    close("decanter")
+    expect send("grower", "WHERE A") == "OK A decanter Grower of A"
+    expect send("grower", "MACHINES") == "OK crusher=- malaxer=A decanter=A"
+
+    wait(2s)
+    expect send("grower", "WHERE A") == "OK A done Grower of A"
+    expect send("grower", "MACHINES") == "OK crusher=- malaxer=A decanter=-"
+  })
+}
+
 // A station that hears either of these may start to pour.
 test "nobody is told of a handoff that a power cut could still undo" {
   with_server(() => {
@@ -639,6 +656,7 @@ test "whatever fails, a lot is done exactly when the decanter is free, and a ret
     hand_off("malaxer", "A", "decanter")
     reply = simulate(() => send("decanter", "CLEARED A"))
 
+    wait(10s)  // A save that outlives its connection mustn't land between the questions below.
     reconnect_roles()
     if send("grower", "WHERE A") == "OK A done Grower of A" {
       expect send("decanter", "CLEARED A") == "ERR already_cleared A decanter"
