@@ -101,6 +101,31 @@ test "a lot visits the machines in order, once each" {
   })
 }
 
+// A station that mistypes A71 would take `already_granted` as leave to pour onto B4.
+test "a lot that has left a machine is told where it is, and not that it's granted" {
+  with_server(() => {
+    register(["A17", "B4"])
+    hand_off("crusher", "A17", "crusher")
+    expect send("crusher", "HANDOFF A17 crusher") == "ERR already_granted A17 crusher"
+    hand_off("crusher", "A17", "malaxer")
+    expect send("crusher", "HANDOFF A17 crusher") == "ERR moved_on A17 malaxer"
+    expect send("crusher", "HANDOFF A17 malaxer") == "ERR already_granted A17 malaxer"
+    expect send("crusher", "MACHINES") == "OK crusher=A17 malaxer=A17 decanter=-"
+
+    clear("crusher", "A17")
+    hand_off("crusher", "B4", "crusher")
+    expect send("crusher", "HANDOFF A17 crusher") == "ERR moved_on A17 malaxer"
+    expect send("malaxer", "HANDOFF A17 crusher") == "ERR not_allowed"
+    expect send("crusher", "MACHINES") == "OK crusher=B4 malaxer=A17 decanter=-"
+
+    hand_off("malaxer", "A17", "decanter")
+    for station in ["malaxer", "decanter"] { clear(station, "A17") }
+    expect send("malaxer", "HANDOFF A17 decanter") == "ERR moved_on A17 done"
+    expect send("crusher", "HANDOFF A17 malaxer") == "ERR moved_on A17 done"
+    expect send("crusher", "CLEARED A17") == "ERR already_cleared A17 crusher"
+  })
+}
+
 test "a machine stays occupied after its lot moves on, and the refusal names that lot" {
   with_server(() => {
     register(["A", "B"])
