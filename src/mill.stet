@@ -125,6 +125,14 @@ pub fn Mill.apply(edit self, role: Role, command: Command) {
     old @occupant(machine) is none and @occupant(machine) == name
   }
 
+  // A station that's told `OK granted` or `already_granted` may pour, so that very lot has to be
+  // in that machine. Every saved mill tracks its batches, by `Mill.rules`.
+  claim if custody.tracks_every_batch(old self) and command is :hand_off(name, machine) {
+    if succeeds or fails Refusal.already_granted(_, _) {
+      promises.is_in_machine(self, name, machine) and @occupant(machine) == name
+    }
+  }
+
   // No lot appears unless the operator registers it.
   claim every name: LotName {
     if (old @lots).row(name) is none and @lots.row(name) is some(lot) {

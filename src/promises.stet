@@ -23,6 +23,12 @@ pub spec fn asks_to_move(
 
 spec fn stage_of(state: Mill, name: LotName) -> Stage? { state.lots.row(name)?.stage }
 
+// A lot that has moved on isn't in the machine, even if it still occupies it.
+pub spec fn is_in_machine(state: Mill, name: LotName, machine: Machine) -> Bool {
+  stage_of(state, name) is some(stage)
+    and (machine, stage) is (:crusher, :crusher) | (:malaxer, :malaxer) | (:decanter, :decanter)
+}
+
 // Whether the lot is next for this machine, and the right station is asking.
 pub spec fn is_due(state: Mill, role: Role, name: LotName, machine: Machine) -> Bool {
   stage = stage_of(state, name)
@@ -53,9 +59,8 @@ pub spec fn is_proper(state: Mill, role: Role, command: Command) -> Bool {
 pub spec fn is_carried_out(state: Mill, role: Role, command: Command) -> Bool {
   match command {
     :register(name, grower) => state.lots.row(name) == Lot { grower, stage: :waiting }
-    :hand_off(name, machine) => state.occupant(machine) == name
-      and stage_of(state, name) is some(stage)
-      and (machine, stage) is (:crusher, :crusher) | (:malaxer, :malaxer) | (:decanter, :decanter)
+    :hand_off(name, machine) =>
+      state.occupant(machine) == name and is_in_machine(state, name, machine)
     :confirm_cleared(name) => role is :station(machine)
       and state.occupant(machine) is none
       and (machine is not :decanter or stage_of(state, name) is some(:done))
