@@ -1,10 +1,6 @@
 # Notes
 
 ## Open questions
-- **Should a handoff of a lot that has left the machine get a refusal of its own?** Here it gets
-  `already_granted`, like any repeat, even if another grower's batch is now in that machine. A
-  mistyped or reused name gets it too, and a station that pours on that word alone would mix two
-  batches. A new refusal would be safer, but the stations would have to learn it.
 - **Should the server refuse to start without records, unless it's told that the mill is new?** Here
   it starts with a warning, and shows every machine as empty, unless `DATA_THERE=1` is set. So a
   restart on the wrong folder breaks rule 3. The alternative is a flag for the very first start.
@@ -33,8 +29,10 @@
    another.
 7. **My lot moves only when the right station asks about it.** It isn't done until the decanter says so.
 8. **What the server says is true.** `WHERE` and `MACHINES` show the mill as it is. `exists`,
-   `already_granted` and `already_cleared` say what happened before, however long ago.
+   `moved_on` and `already_cleared` say what happened before, however long ago.
 9. **Nobody acts in a role without its token.**
+10. **A station that's told `OK granted` or `already_granted` has that very lot in that machine at
+    that moment.**
 
 ## Other rules
 - A lot's name is 1 to 64 ASCII letters, digits and dashes, and doesn't begin with a dash. Case

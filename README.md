@@ -32,6 +32,7 @@ To try it, run this in another bash shell:
     ask CLEARED A17                   # OK cleared A17
     ask HANDOFF B4 crusher            # OK granted B4 crusher
     ask CLEARED A17                   # ERR already_cleared A17 crusher
+    ask HANDOFF A17 crusher           # ERR moved_on A17 malaxer
     ask WHERE A17                     # OK A17 malaxer Ana Ruiz
     ask MACHINES                      # OK crusher=B4 malaxer=A17 decanter=-
 
@@ -74,7 +75,8 @@ malaxer send that after they've handed the lot on, and the decanter's makes the 
 | `ERR occupied machine lot` | That lot is in the way. Ask again later. |
 | `ERR too_early lot stage` | The lot has only got as far as that stage. |
 | `ERR not_handed_off lot machine` | Hand the lot on before you clear it. |
-| `ERR already_granted lot machine` | The handoff is a repeat. |
+| `ERR already_granted lot machine` | The handoff is a repeat, and the lot is in that machine now. |
+| `ERR moved_on lot stage` | The lot has left that machine, and is at the stage that `WHERE` shows. |
 | `ERR already_cleared lot machine` | The confirmation is late or repeated. |
 | `ERR exists lot grower` | The name belongs to that grower's lot. |
 | `ERR unknown_lot lot` | No lot has that name. |
@@ -86,12 +88,17 @@ The server closes the connection after `ERR unknown_command`, `ERR too_long`, `E
 connections) and `ERR unconfirmed` (a save failed).
 
 After `ERR unconfirmed` or a lost reply, the command may or may not have been saved. Reconnect, sign
-in and send it again. That's always safe, and `already_granted`, `already_cleared` or `exists` with
-your grower tells you that it was saved before.
+in and send it again. That's always safe, and `already_cleared`, or `exists` with your grower, tells
+you that it was saved before. A handoff that was saved before gets one of two replies:
+- **`already_granted` is as good as the `OK granted` that was lost.** The lot that you named is in
+  that machine at that moment, so go on as you would have.
+- **`moved_on` means don't pour.** The lot that you named was granted that machine once, but has
+  gone further since, and the machine may have another batch in it. If you still have the olives,
+  the name is wrong: mistyped, or last season's.
 
-**`already_granted` isn't leave to pour.** It stays the reply after the lot has moved on and another
-has taken the machine, so a mistyped name or last season's can get it. Pour only if `MACHINES` shows
-your lot in that machine.
+**The server can't tell when one lot's name is typed for another's.** It answers about the lot that
+was named. So if A17 is in the crusher, a station that types A17 for A71 gets `already_granted`, and
+if A17 is waiting and the crusher is empty, it gets `OK granted`. Check the name against the load.
 
 ## What's proved
 The proofs assume that Stet's store, listener and token check work, and that the server is started
@@ -111,8 +118,11 @@ on the records that it last saved. They don't cover running out of memory or tim
 - When the right station asks for a lot's next machine and it's occupied, the refusal has the lot
   that's in the way.
 - Each refusal is true, and is about the request that got it. From a role that may send them, a
-  handoff gets `already_granted` and a confirmation gets `already_cleared` exactly when that request
-  was accepted before, and `exists` has the grower whose lot has that name.
+  handoff gets `already_granted` exactly when the lot's stage is that machine, and `moved_on`, with
+  its stage, exactly when that's a later one. Either means that the handoff was accepted before. A
+  confirmation gets `already_cleared` exactly when it was accepted before, and `exists` has the
+  grower whose lot has that name.
+- When a handoff is granted or gets `already_granted`, that very lot is in that machine.
 
 **Of every connection** (src/main.stet, src/talk.stet, src/roles.stet and src/protocol.stet):
 - Only a whole line from a client changes the records, so a dropped connection or a timeout can't.

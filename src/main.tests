@@ -96,7 +96,7 @@ test "a lot visits the machines in order, once each" {
 
     hand_off("crusher", "A", "malaxer")
     hand_off("malaxer", "A", "decanter")
-    expect send("crusher", "HANDOFF A malaxer") == "ERR already_granted A malaxer"
+    expect send("crusher", "HANDOFF A malaxer") == "ERR moved_on A decanter"
     expect send("grower", "WHERE A") == "OK A decanter Grower of A"
   })
 }
@@ -193,6 +193,20 @@ test "when a handoff races with its own repeat, only one is granted" {
   })
 }
 
+test "a repeat that races with the lot's next handoff is told where the lot is" {
+  with_server(() => {
+    register(["A"])
+    hand_off("crusher", "A", "crusher")
+    sign_in("retry", "crusher")
+    requests: List<(Str, Str)> = [("crusher", "HANDOFF A malaxer"), ("retry", "HANDOFF A crusher")]
+    replies = simulate(only: [], () => tasks.map(requests, ((client, line)) => send(client, line)))
+
+    expect replies[0] == "OK granted A malaxer"
+    expect replies[1] is "ERR already_granted A crusher" | "ERR moved_on A malaxer"
+    expect send("retry", "HANDOFF A crusher") == "ERR moved_on A malaxer"
+  })
+}
+
 // ## Confirmations
 
 test "each machine admits the next lot only when it has cleared the last" {
@@ -210,7 +224,7 @@ test "each machine admits the next lot only when it has cleared the last" {
     clear("decanter", "A")
     hand_off("malaxer", "B", "decanter")
     expect send("grower", "WHERE A") == "OK A done Grower of A"
-    expect send("crusher", "HANDOFF A crusher") == "ERR already_granted A crusher"
+    expect send("crusher", "HANDOFF A crusher") == "ERR moved_on A done"
     expect send("operator", "REGISTER A Bruno") == "ERR exists A Grower of A"
   })
 }

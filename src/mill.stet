@@ -67,8 +67,9 @@ pub type Refusal =
   | not_allowed                            // The client's role may not ask for that.
   | exists(name: LotName, grower: Grower)  // That name has been given to this grower's lot.
   | unknown_lot(name: LotName)
-  | too_early(name: LotName, stage: Stage)            // The lot has to go further first.
-  | already_granted(name: LotName, machine: Machine)  // The lot is there, or has been.
+  | too_early(name: LotName, stage: Stage)  // The lot has to go further first.
+  | already_granted(name: LotName, machine: Machine)  // The lot is in that machine now.
+  | moved_on(name: LotName, stage: Stage)  // The lot has been there, and is now at this stage.
   | occupied(machine: Machine, occupant: LotName)
   | not_handed_off(name: LotName, machine: Machine)   // The lot still has nowhere else to be.
   | already_cleared(name: LotName, machine: Machine)  // The confirmation is late or repeated.
@@ -152,8 +153,8 @@ pub fn Mill.apply(edit self, role: Role, command: Command) {
   // A refusal is given only when it's true. A station that has lost a reply acts on it.
   claim if fails Refusal(refusal) { promises.is_true_refusal(old self, role, command, refusal) }
 
-  // What `already_granted` and `already_cleared` report is true from the moment that the request is
-  // accepted, and never before.
+  // `already_granted`, `moved_on` and `already_cleared` report that a request was accepted, which
+  // is true from the moment that it is, and never before.
   claim every name: LotName, machine: Machine {
     promises.was_granted(self, name, machine)
       == (promises.was_granted(old self, name, machine)
@@ -185,7 +186,8 @@ fn Mill.register(edit self, role: Role, name: LotName, grower: Grower) {
 fn Mill.hand_off(edit self, role: Role, name: LotName, machine: Machine) {
   if role != roles.requester(machine) { fail Refusal.not_allowed }
   lot = @lot(name)
-  if lot.has_reached(machine.stage) { fail Refusal.already_granted(name, machine) }
+  if lot.stage == machine.stage { fail Refusal.already_granted(name, machine) }
+  if lot.has_reached(machine.stage) { fail Refusal.moved_on(name, lot.stage) }
   if lot.stage != machine.source { fail Refusal.too_early(name, lot.stage) }
   if @occupant(machine) is some(occupant) { fail Refusal.occupied(machine, occupant) }
 

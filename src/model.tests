@@ -52,7 +52,8 @@ fn Model.hand_off(edit self, role: Str, name: Str, machine: Str) -> Text {
   position = machines.find(machine) else panic("there's no such machine")
   if role != machines[max(position - 1, 0)] { return "ERR not_allowed" }
   if not @growers.has(name) { return "ERR unknown_lot {name}" }
-  if has_visit(@granted, name, machine) { return "ERR already_granted {name} {machine}" }
+  if @stage(name) == machine { return "ERR already_granted {name} {machine}" }
+  if has_visit(@granted, name, machine) { return "ERR moved_on {name} {@stage(name)}" }
   if not machines[..position].all(earlier => has_visit(@granted, name, earlier)) {
     return "ERR too_early {name} {@stage(name)}"
   }

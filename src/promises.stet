@@ -107,7 +107,12 @@ pub spec fn is_true_refusal(state: Mill, role: Role, command: Command, refusal: 
     :too_early(name, stage) =>
       stage_of(state, name) == stage and is_early(state, role, command, name)
     :already_granted(name, machine) =>
-      command == :hand_off(name, machine) and was_granted(state, name, machine)
+      command == :hand_off(name, machine) and is_in_machine(state, name, machine)
+    :moved_on(name, stage) => command is :hand_off(asked, machine)
+      and asked == name
+      and was_granted(state, name, machine)
+      and not is_in_machine(state, name, machine)
+      and stage_of(state, name) == stage
     :occupied(machine, occupant) => command is :hand_off(name, asked)
       and asked == machine
       and is_due(state, role, name, machine)

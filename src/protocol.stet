@@ -85,8 +85,11 @@ pub fn refusal_reply(refusal: Refusal) -> Text {
   claim match refusal {
     :exists(name, grower) => result == "ERR exists {name} {grower}"
     :already_granted(name, machine) => result == "ERR already_granted {name} {machine.name}"
+    :moved_on(name, stage) => result == "ERR moved_on {name} {stage.name}"
     :already_cleared(name, machine) => result == "ERR already_cleared {name} {machine.name}"
-    else => not result.starts_with("ERR exists") and not result.starts_with("ERR already")
+    else => not result.starts_with("ERR exists")
+      and not result.starts_with("ERR already")
+      and not result.starts_with("ERR moved_on")
   }
 
   // The refusal names the lot in the way.
@@ -98,6 +101,7 @@ pub fn refusal_reply(refusal: Refusal) -> Text {
     :unknown_lot(name) => "ERR unknown_lot {name}"
     :too_early(name, stage) => "ERR too_early {name} {stage.name}"
     :already_granted(name, machine) => "ERR already_granted {name} {machine.name}"
+    :moved_on(name, stage) => "ERR moved_on {name} {stage.name}"
     :occupied(machine, occupant) => "ERR occupied {machine.name} {occupant}"
     :not_handed_off(name, machine) => "ERR not_handed_off {name} {machine.name}"
     :already_cleared(name, machine) => "ERR already_cleared {name} {machine.name}"
