@@ -642,6 +642,20 @@ test "a confirmation that can't be saved frees nothing, and stops the lines afte
   })
 }
 
+test "a restart on a mistyped folder is refused, and doesn't show an occupied machine as empty" {
+  with_server(() => {
+    register(["B4"])
+    hand_off("crusher", "B4", "crusher")
+    send_sigterm()
+
+    since = checkpoint()
+    start(["--listen", "127.0.0.1:8090", "--data", "recrods"])
+    expect send("grower", "MACHINES") == ""
+    expect since.exit_codes() == [2]
+    expect since.was_logged("--new-mill")
+  })
+}
+
 test "with DATA_THERE, a start on the wrong folder doesn't present an empty mill" {
   settings = settings_for(role_names) + ["DATA_THERE=1"]
   scenarios.run(main, autostart: false, settings: settings.map(setting => setting[..]), () => {
