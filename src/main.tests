@@ -3,8 +3,8 @@ import fake_net
 import random
 import tasks
 import server/scenarios {
-  checkpoint, close, count_files_containing, kill, power_loss, send_sigterm, set_disk_fault, start,
-  wait, write_bytes,
+  checkpoint, close, count_files_containing, kill, main_host, power_loss, send_sigterm,
+  set_disk_fault, start, wait, write_bytes, write_file,
 }
 import ./model { Model }
 
@@ -26,6 +26,12 @@ fn with_server(scenario: fn()) {
     connect_roles()
     scenario()
   })
+}
+
+// Sets up the server's machine, and leaves it to the scenario to start it.
+fn with_no_server(scenario: fn()) {
+  settings = settings_for(role_names)
+  scenarios.run(main, autostart: false, settings: settings.map(setting => setting[..]), scenario)
 }
 
 fn sign_in(connection: Str, role: Str) {
@@ -642,29 +648,6 @@ test "a confirmation that can't be saved frees nothing, and stops the lines afte
   })
 }
 
-test "a restart on a mistyped folder is refused, and doesn't show an occupied machine as empty" {
-  with_server(() => {
-    register(["B4"])
-    hand_off("crusher", "B4", "crusher")
-    send_sigterm()
-
-    since = checkpoint()
-    start(["--listen", "127.0.0.1:8090", "--data", "recrods"])
-    expect send("grower", "MACHINES") == ""
-    expect since.exit_codes() == [2]
-    expect since.was_logged("--new-mill")
-  })
-}
-
-test "with DATA_THERE, a start on the wrong folder doesn't present an empty mill" {
-  settings = settings_for(role_names) + ["DATA_THERE=1"]
-  scenarios.run(main, autostart: false, settings: settings.map(setting => setting[..]), () => {
-    since = checkpoint()
-    start([])
-    expect since.exit_codes() == [2]
-  })
-}
-
 // These run many times, with a crash, a power cut, a full disk or a failed sync at each step.
 test "whatever fails, a race has one winner at most, and a granted handoff is kept" {
   with_server(() => {
@@ -722,6 +705,90 @@ test "whatever fails, a lot is done exactly when the decanter is free, and a ret
     interrupt(:power_cut)
     expect send("operator", "MACHINES") == "OK crusher=- malaxer=A decanter=-"
     expect send("operator", "WHERE A") == "OK A done Grower of A"
+  })
+}
+
+// ## Starting
+
+fn flags_for(folder: Str) -> List<Text> { ["--listen", "127.0.0.1:8090", "--data", folder] }
+
+test "a restart on a mistyped folder is refused, and doesn't show an occupied machine as empty" {
+  with_server(() => {
+    register(["B4"])
+    hand_off("crusher", "B4", "crusher")
+    send_sigterm()
+
+    since = checkpoint()
+    start(["--listen", "127.0.0.1:8090", "--data", "recrods"])
+    expect send("grower", "MACHINES") == ""
+    expect since.exit_codes() == [2]
+    expect since.was_logged("--new-mill")
+  })
+}
+
+test "with DATA_THERE, a start on the wrong folder doesn't present an empty mill" {
+  settings = settings_for(role_names) + ["DATA_THERE=1"]
+  scenarios.run(main, autostart: false, settings: settings.map(setting => setting[..]), () => {
+    since = checkpoint()
+    start([])
+    expect since.exit_codes() == [2]
+  })
+}
+
+type Folder = missing | empty | with_notes
+
+data Attempt {
+  folder: Folder,
+  says_new: Bool,
+  data_there: Bool,
+  takes_lot: Bool,
+  loses_power: Bool,
+}
+
+type Attempts = List<Attempt> where it.size <= 6
+
+// `mills` has each folder whose mill the owner has begun, with what's in its crusher.
+test "a start serves only a mill that's called new, or one that was begun in that folder" (
+  attempts: Attempts,
+) {
+  var mills = Map<Folder, Text>()
+  with_no_server(() => {
+    main_host().edit_disk(disk => { disk.folders["empty"] = true })
+    write_file("with_notes/notes.txt", "Order more crates.")
+    for attempt in attempts {
+      var settings = flags_for(attempt.folder.name)
+      settings.push(if attempt.data_there { "DATA_THERE=1" } else { "DATA_THERE=0" })
+      if attempt.says_new { settings.push("--new-mill") }
+      since = checkpoint()
+      start(settings)
+
+      was_begun = mills.has(attempt.folder)
+      may_serve = if attempt.says_new {
+        not was_begun and not attempt.data_there
+      } else {
+        was_begun
+      }
+
+      if not may_serve {
+        expect since.exit_codes() == [2]
+        if not attempt.says_new { expect since.was_logged("--new-mill") }
+        if was_begun { expect since.was_logged("already has records") }
+        continue
+      }
+
+      expect since.exit_codes() == []
+      edit occupant = mills.get_or_insert(attempt.folder, "-")
+      connect_roles()
+      expect send("operator", "MACHINES") == "OK crusher={occupant} malaxer=- decanter=-"
+      if attempt.takes_lot and occupant == "-" {
+        occupant = "lot-{Int(attempt.folder)}"
+        register([occupant])
+        hand_off("crusher", occupant, "crusher")
+      }
+
+      if attempt.loses_power { power_loss() } else { send_sigterm() }
+      for role in role_names { close(role) }
+    }
   })
 }
 
