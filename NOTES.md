@@ -1,9 +1,6 @@
 # Notes
 
 ## Open questions
-- **Should the server refuse to start without records, unless it's told that the mill is new?** Here
-  it starts with a warning, and shows every machine as empty, unless `DATA_THERE=1` is set. So a
-  restart on the wrong folder breaks rule 3. The alternative is a flag for the very first start.
 - **Should places be kept for the stations?** Here visitors can take every connection, and a station
   that reconnects then gets `ERR busy`. The alternatives are a limit on visitors, or a port for them.
 - **Which station asks for a handoff?** The spec says only that stations do. Here it's the station
@@ -33,6 +30,8 @@
 9. **Nobody acts in a role without its token.**
 10. **A station that's told `OK granted` or `already_granted` has that very lot in that machine at
     that moment.**
+11. **No machine looks empty because the server found no records,** unless the owner said that the
+    mill is new.
 
 ## Other rules
 - A lot's name is 1 to 64 ASCII letters, digits and dashes, and doesn't begin with a dash. Case
@@ -49,4 +48,6 @@
 - A silent connection is closed after a minute, or after 24 hours if it has signed in.
 - The server admits one connection for each 256 KB of its memory limit, or fewer if it's short of
   file descriptors.
+- A folder has records if its state.0 or state.1 has anything in it, even if that's damaged. A start
+  with `--new-mill` makes them before it listens, so they're there even if its port was taken.
 - TOKENS has to name all four roles and no others, or the server doesn't start.

@@ -8,11 +8,18 @@ Build it with `stet build`. Then give each role a token, and start it:
 
     for role in operator crusher malaxer decanter; do openssl rand -hex 16 > $role.token; done
     export TOKENS="operator:$(cat operator.token),crusher:$(cat crusher.token),malaxer:$(cat malaxer.token),decanter:$(cat decanter.token)"
-    tmp/main --listen 127.0.0.1:7000 --data data
+    tmp/main --listen 127.0.0.1:7000 --data data --new-mill
 
-**A new data folder means that every machine is empty.** So after the first start, also set
-`DATA_THERE=1`, and the server will refuse a wrong or unmounted folder. Only the server's user can
-read the records. It makes a new folder private too, but leaves an existing one's permissions alone.
+**`--new-mill` is for a mill's very first start, and says that every machine is empty.** It makes the
+records, so leave it out from then on, even if no lot was registered. The start stops with exit code 2,
+and changes nothing:
+- without the flag, if the folder is missing or has no records, as when it's mistyped or unmounted
+- with the flag, if the folder already has records, so it can't be left in a start script
+- with `DATA_THERE=1`, if the folder has no records, flag or not. The first start's log suggests that
+  setting, but you don't need it.
+
+Only the server's user can read the records. It makes a new folder private too, but leaves an
+existing one's permissions alone.
 
 **After you restore or repair the records, compare `MACHINES` with the real machines.** An older copy
 lacks the latest handoffs. So does a file that lost its end after a crash, and the server starts on it.
@@ -136,6 +143,10 @@ on the records that it last saved. They don't cover running out of memory or tim
 - No refusal is worded as an `OK`, or as a repeat when it isn't one. `ERR occupied` ends with the lot
   in the way.
 
+**Of every start** (src/main.stet and src/records.stet):
+- A folder in which no records were found is opened only with `--new-mill`, and one in which some were
+  found only without it. Finding them is only tested.
+
 ## What's also checked as it runs
 Before a change is saved, the server checks that lots keep their growers and their order of stages,
 that a lot enters only an empty machine, that a new occupant is really in its machine, and that a
@@ -151,6 +162,8 @@ machine is freed only after its lot has moved on. It's proved that no command fa
   `ERR occupied`. The server is compared with a plain model on requests in random order.
 - Reading TOKENS, comparing tokens, the limit on guesses and where there's none, and that no token is
   logged, saved or hinted at in a refusal. How long a refusal takes isn't tested.
+- Telling whether a folder has records, that a refused start changes nothing, and that a new mill's
+  records survive a kill or a power cut. The server can't tell another mill's records from yours.
 - The limits on a line's size and time, on silence and on connections, and the records' permissions.
 - That visitors who flood the server with requests can't use up its memory or cut off a station.
 

@@ -10,6 +10,7 @@ import server/listener
 import server/saved_state
 import ./mill { database }
 import ./protocol
+import ./records
 import ./roles
 import ./talk
 
@@ -40,11 +41,14 @@ claim never uses saved_state.Database.change except [talk.save]
 claim never uses saved_state.Tx.rollback
 claim never uses saved_state.Tx.dry_run
 
-// Follows growers' olives through a mill. A new data folder means that every machine is empty, so
-// after the first start set DATA_THERE=1, which refuses a folder that has no records.
+// The records are opened only by the function that checks for them.
+claim never uses saved_state.Database.open_in except [records.open]
+
+// Follows growers' olives through a mill.
 data Options is cli.Cli {
   listen: net.Address,  // where clients connect
   data: cli.File,       // the folder that holds the mill's records
+  new_mill: Bool,       // for the very first start only: make the records, with every machine empty
 }
 
 fn serve(address: net.Address, tokens: config.Tokens) {
@@ -62,10 +66,15 @@ fn serve(address: net.Address, tokens: config.Tokens) {
 // The exit code is 2 for a bad setting, 3 if the records are in use, 4 if they're damaged, and 1
 // for any other failure.
 fn main() {
+  // The mill is taken for new only if the command line says so.
+  claim before records.open(_, is_new_mill) {
+    last cli.read<Options> returned given and is_new_mill == given.new_mill
+  }
+
   system.private_file_modes()  // so that this machine's other users can't read what it saves
   options = cli.read<Options>("olive-relay")
   tokens = roles.read_tokens()
-  with saved_state.Store = database.open_in(options.data.path()) {
+  with saved_state.Store = records.open(options.data.path(), options.new_mill) {
     database.upkeep().run(() => serve(options.listen, tokens))
   }
 }

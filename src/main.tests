@@ -3,7 +3,7 @@ import fake_net
 import random
 import tasks
 import server/scenarios {
-  checkpoint, close, count_files_containing, kill, main_host, power_loss, send_sigterm,
+  checkpoint, close, count_files_containing, kill, main_host, power_loss, remove_file, send_sigterm,
   set_disk_fault, start, wait, write_bytes, write_file,
 }
 import ./model { Model }
@@ -14,15 +14,22 @@ const role_names: List<Str> = ["operator", "crusher", "malaxer", "decanter"]
 
 fn token_of(role: Str) -> Text { "secret-token-of-the-{role}" }
 
+fn flags_for(folder: Str) -> List<Text> { ["--listen", "127.0.0.1:8090", "--data", folder] }
+
+// The settings for a mill's first start.
 fn settings_for(owners: [Str]) -> List<Text> {
   tokens = owners.map(owner => "{owner}:{token_of(owner)}").join(",")
-  ["TOKENS={tokens}", "--listen", "127.0.0.1:8090", "--data", "records"]
+  flags_for("records") + ["--new-mill", "TOKENS={tokens}"]
 }
 
-// Starts the server, with a connection for each role that's signed in and named after it.
+// Starts the server on the mill's records, with these variables changed.
+fn restart(variables: List<Text> = []) { start(flags_for("records") + variables) }
+
+// Starts a new mill's server, with a connection for each role that's signed in and named after it.
 fn with_server(scenario: fn()) {
-  settings = settings_for(role_names)
-  scenarios.run(main, settings: settings.map(setting => setting[..]), () => {
+  with_no_server(() => {
+    start([])
+    restart()  // After a crash, `simulate` starts the server with the flags that it last had.
     connect_roles()
     scenario()
   })
@@ -417,7 +424,7 @@ test "a token under 16 bytes gets a warning, and a restart retires the one that 
   with_server(() => {
     send_sigterm()
     since = checkpoint()
-    start(["TOKENS=operator:{token},{others}"])
+    restart(["TOKENS=operator:{token},{others}"])
     expect since.was_logged("TOKENS has a token under 16 bytes") == (token.size < 16)
     expect try_token("127.0.0.1", token) == "OK operator"
     expect try_token("127.0.0.1", token_of("operator")) == "ERR bad_token"
@@ -430,7 +437,7 @@ test "a token may have spaces in it, and may fill the line" {
   others = role_names[1..].map(role => "{role}:{token_of(role)}").join(",")
   with_server(() => {
     send_sigterm()
-    start(["TOKENS=operator:{token},{others}"])
+    restart(["TOKENS=operator:{token},{others}"])
     expect send("terminal", "AUTH {token}") == "OK operator"
   })
 }
@@ -556,7 +563,7 @@ fn interrupt(interruption: Interruption) {
     :power_cut => power_loss()
   }
 
-  if interruption is :shutdown | :crash | :power_cut { start([]) }
+  if interruption is :shutdown | :crash | :power_cut { restart() }
   reconnect_roles()
 }
 
@@ -710,7 +717,15 @@ test "whatever fails, a lot is done exactly when the decanter is free, and a ret
 
 // ## Starting
 
-fn flags_for(folder: Str) -> List<Text> { ["--listen", "127.0.0.1:8090", "--data", folder] }
+// The kinds of folder that have no records, each of which is named after its case.
+type Folder = missing | empty | with_notes
+
+fn make_folders() {
+  main_host().edit_disk(disk => { disk.folders["empty"] = true })
+  write_file("with_notes/notes.txt", "Order more crates.")
+}
+
+fn disk_files() -> Map<Text, List<u8>> { main_host().edit_disk(disk => copy disk.files) }
 
 test "a restart on a mistyped folder is refused, and doesn't show an occupied machine as empty" {
   with_server(() => {
@@ -719,23 +734,117 @@ test "a restart on a mistyped folder is refused, and doesn't show an occupied ma
     send_sigterm()
 
     since = checkpoint()
-    start(["--listen", "127.0.0.1:8090", "--data", "recrods"])
+    start(flags_for("recrods"))
     expect send("grower", "MACHINES") == ""
     expect since.exit_codes() == [2]
     expect since.was_logged("--new-mill")
   })
 }
 
-test "with DATA_THERE, a start on the wrong folder doesn't present an empty mill" {
-  settings = settings_for(role_names) + ["DATA_THERE=1"]
-  scenarios.run(main, autostart: false, settings: settings.map(setting => setting[..]), () => {
+test "with DATA_THERE, a start on the wrong folder doesn't present an empty mill, flag or not" {
+  flags: List<Text> = each([], ["--new-mill"])
+  with_no_server(() => {
     since = checkpoint()
-    start([])
+    start(flags_for("records") + flags + ["DATA_THERE=1"])
     expect since.exit_codes() == [2]
+    expect disk_files().is_empty()
   })
 }
 
-type Folder = missing | empty | with_notes
+test "a folder with no records is refused again and again, until the mill is called new" {
+  folder = each(Folder.all).name
+  with_no_server(() => {
+    make_folders()
+    before = disk_files()
+    for _ in 0..2 {
+      since = checkpoint()
+      start(flags_for(folder))
+      expect since.exit_codes() == [2]
+      expect since.was_logged("--new-mill")
+      expect disk_files() == before
+    }
+
+    start(flags_for(folder) + ["--new-mill"])
+    expect send("grower", "MACHINES") == "OK crusher=- malaxer=- decanter=-"
+  })
+}
+
+test "--new-mill can't be left in a start script, and leaves the records as they were" {
+  with_server(() => {
+    register(["B4"])
+    hand_off("crusher", "B4", "crusher")
+    send_sigterm()
+
+    (before, since) = (disk_files(), checkpoint())
+    start(flags_for("records") + ["--new-mill"])
+    expect since.exit_codes() == [2]
+    expect since.was_logged("already has records")
+    expect disk_files() == before
+
+    restart()
+    expect send("grower", "MACHINES") == "OK crusher=B4 malaxer=- decanter=-"
+  })
+}
+
+test "a new mill has records as soon as it's listening, with no lot registered" {
+  with_no_server(() => {
+    start([])
+    if each(true, false) { kill() } else { power_loss() }
+    restart([each("DATA_THERE=0", "DATA_THERE=1")])
+    expect send("grower", "MACHINES") == "OK crusher=- malaxer=- decanter=-"
+  })
+}
+
+test "whatever fails in a first start, the mill then starts with the flag or without it" {
+  with_no_server(() => {
+    first = checkpoint()
+    simulate(() => start([]))
+
+    // After a crash, `simulate` tries the flag again, which is refused if the records were made.
+    // The store has exit codes of its own for a failing disk.
+    exit_codes = first.exit_codes()
+    if first.was_logged("already has records") { expect exit_codes.has(2) }
+    power_loss()
+
+    since = checkpoint()
+    restart()
+    if since.was_logged("has no records") {
+      expect since.exit_codes() == [2]
+      start(flags_for("records") + ["--new-mill"])
+    }
+
+    expect send("grower", "MACHINES") == "OK crusher=- malaxer=- decanter=-"
+  })
+}
+
+test "the empty files that a first start leaves if it's cut short aren't records" {
+  with_no_server(() => {
+    for file in ["state.0", "state.1"] { write_file("records/{file}", "") }
+    since = checkpoint()
+    restart()
+    expect since.exit_codes() == [2]
+
+    start(flags_for("records") + ["--new-mill"])
+    expect send("grower", "MACHINES") == "OK crusher=- malaxer=- decanter=-"
+  })
+}
+
+test "records that have lost either file aren't taken for none, and the crusher never looks empty" {
+  (file, exit_codes, machines): (Str, List<Int>, Str) =
+    each(("state.0", [2], "OK crusher=B4 malaxer=- decanter=-"), ("state.1", [2, 4], ""))
+  with_server(() => {
+    register(["B4"])
+    hand_off("crusher", "B4", "crusher")
+    send_sigterm()
+    remove_file("records/{file}")
+
+    since = checkpoint()
+    start(flags_for("records") + ["--new-mill"])
+    restart()
+    expect since.exit_codes() == exit_codes
+    expect send("grower", "MACHINES") == machines
+  })
+}
 
 data Attempt {
   folder: Folder,
@@ -753,8 +862,7 @@ test "a start serves only a mill that's called new, or one that was begun in tha
 ) {
   var mills = Map<Folder, Text>()
   with_no_server(() => {
-    main_host().edit_disk(disk => { disk.folders["empty"] = true })
-    write_file("with_notes/notes.txt", "Order more crates.")
+    make_folders()
     for attempt in attempts {
       var settings = flags_for(attempt.folder.name)
       settings.push(if attempt.data_there { "DATA_THERE=1" } else { "DATA_THERE=0" })

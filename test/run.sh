@@ -1,7 +1,7 @@
 #!/bin/bash
-# Runs the built server over real sockets: a race of many clients, a kill, the largest request, a
-# season of lots, the records' permissions, a full server and floods. The test runner sets PROGRAM
-# and PORT, and LOTS can make the season longer.
+# Runs the built server over real sockets: a first start, a race of many clients, a kill, the largest
+# request, a season of lots, the records' permissions, a full server and floods. The test runner sets
+# PROGRAM and PORT, and LOTS can make the season longer.
 set -e
 umask 000  # so that it's the server that keeps its records private
 trap 'kill "$pid" 2> /dev/null || true' EXIT
@@ -10,6 +10,7 @@ racers=100
 few_files=128
 little_memory=32M
 lots=${LOTS:-1000}
+flags=
 
 token() { echo "secret-token-of-the-$1"; }
 TOKENS=$(for role in operator crusher malaxer decanter; do echo "$role:$(token $role)"; done | paste -sd,)
@@ -21,10 +22,11 @@ fail() { echo "$1" >&2; exit 1; }
 connect() { exec {client}<> "/dev/tcp/127.0.0.1/$PORT"; }
 
 # $1, if given, is how many files the server may have open, which decides how many clients fit.
+# `flags` has any other flags.
 start_server() {
   (
     [ -z "$1" ] || ulimit -n "$1"
-    exec "$PROGRAM" --listen "127.0.0.1:$PORT" --data records
+    exec "$PROGRAM" --listen "127.0.0.1:$PORT" --data records $flags
   ) &
   pid=$!
   for _ in $(seq 300); do
@@ -32,6 +34,19 @@ start_server() {
     sleep 0.1
   done
   connect
+}
+
+kill_server() {
+  kill -9 "$pid"
+  wait "$pid" 2> /dev/null || true
+}
+
+# Expects a start with the flags after $2 to exit with the code $1, and to have $2 in its message.
+expect_refused() {
+  code=0
+  timeout 60 "$PROGRAM" --listen 127.0.0.1:0 "${@:3}" 2> refusal.log || code=$?
+  [ $code = "$1" ] || fail "a start with ${*:3} exited with $code"
+  grep -q -e "$2" refusal.log || fail "a start with ${*:3} said: $(cat refusal.log)"
 }
 
 stop_server() {
@@ -101,7 +116,14 @@ process_lot() {
   finish_lot "$1"
 }
 
+# Only --new-mill makes records, and they're there even if the server is killed at once.
+expect_refused 2 --new-mill --data records
+[ ! -e records ] || fail "a refused start made its folder"
+flags=--new-mill start_server
+kill_server
+expect_refused 2 "already has records" --data records --new-mill
 start_server
+expect_reply MACHINES "OK crusher=- malaxer=- decanter=-"
 
 # Many lots race for the crusher. One wins, and every refusal names it.
 sign_in operator
@@ -120,8 +142,7 @@ timeout 60 "$PROGRAM" --listen 127.0.0.1:0 --data records || code=$?
 [ $code = 3 ] || fail "a second server on the same records exited with $code"
 
 # The crusher is still occupied after a kill.
-kill -9 "$pid"
-wait "$pid" 2> /dev/null || true
+kill_server
 hang_up "${clients[@]}"
 start_server
 expect_reply MACHINES "OK crusher=$winner malaxer=- decanter=-"
