@@ -379,6 +379,12 @@ test "the server doesn't start unless the tokens are for exactly the four roles"
 
 const public_address = "8.8.8.8"
 
+// The setting TOKENS, with this token for one role and the usual ones for the others.
+fn tokens_with(owner: Str, token: Str) -> Text {
+  others = role_names.filter(role => role != owner).map(role => "{role}:{token_of(role)}")
+  "TOKENS={owner}:{token},{others.join(",")}"
+}
+
 // Sends a token on a new connection from this address, and returns the reply. The named
 // connections won't do, since they all come from the loopback address.
 fn try_token(address: Str, token: Str) -> Text {
@@ -439,6 +445,31 @@ test "a token may have spaces in it, and may fill the line" {
     send_sigterm()
     restart(["TOKENS=operator:{token},{others}"])
     expect send("terminal", "AUTH {token}") == "OK operator"
+  })
+}
+
+test "a token of 15 or 1,020 bytes stops the start, and one of 16 or 1,019 signs in" {
+  (wrong, right) = each(("x".repeat(15), "x".repeat(16)), ("x".repeat(1_020), "x".repeat(1_019)))
+  with_no_server(() => {
+    since = checkpoint()
+    start([tokens_with("malaxer", wrong)])
+    expect since.exit_codes() == [2]
+    expect since.was_logged("malaxer")
+    expect since.places_reached(wrong.first_bytes(15)) == []
+
+    start([tokens_with("malaxer", right)])
+    expect send("terminal", "AUTH {right}{each("", "\r")}") == "OK malaxer"
+  })
+}
+
+// The listener drops a connection whose first line looks like an HTTP request.
+test "a token that makes its AUTH line look like HTTP stops the start" {
+  with_no_server(() => {
+    since = checkpoint()
+    start([tokens_with("crusher", "a-long-enough-word HTTP/1.1")])
+    expect since.exit_codes() == [2]
+    expect since.was_logged("crusher")
+    expect since.places_reached("a-long-enough-word") == []
   })
 }
 
