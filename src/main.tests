@@ -1,5 +1,6 @@
 // These tests run the real main on a simulated network, disk and clock.
 import fake_net
+import json
 import random
 import tasks
 import server/scenarios {
@@ -470,6 +471,73 @@ test "a token that makes its AUTH line look like HTTP stops the start" {
     expect since.exit_codes() == [2]
     expect since.was_logged("crusher")
     expect since.places_reached("a-long-enough-word") == []
+  })
+}
+
+type TokenSize = Int where 0 <= it <= 20_000
+
+// A token is a run of one letter, and then the ending.
+table Ending | text: Str {
+  plain      | ""
+  accented   | "é"
+  colon      | "q:q"
+  words      | "q and q"
+  protocol   | "q HTTP/1.1"
+}
+
+type RoleIndex = Int where 0 <= it < role_names.size
+
+data Listing { role: RoleIndex, size: TokenSize, ending: Ending, is_json: Bool, is_spare: Bool }
+
+// Starts a new mill with the listed token, which is in place of its role's usual one, or a spare.
+fn check_start(listing: Listing) {
+  owner = role_names[listing.role]
+  token = "q".repeat(max(listing.size - listing.ending.text.size, 0)) + listing.ending.text
+  kept = role_names.filter(role => listing.is_spare or role != owner)
+  pairs: List<(Text, Text)> = kept.map(role => (token_of(role), "{role}")) + [(token, "{owner}")]
+  tokens = if listing.is_json {
+    json.encode(Map.of_pairs(pairs))
+  } else {
+    pairs.map(pair => "{pair.1}:{pair.0}").join(",")
+  }
+
+  with_no_server(() => {
+    since = checkpoint()
+    start(["TOKENS={tokens}"])
+    if 16 <= token.size <= 1_019 and listing.ending is not :protocol {
+      expect send("terminal", "AUTH {token}") == "OK {owner}"
+    } else {
+      expect since.exit_codes() == [2]
+      expect disk_files().is_empty()
+      expect role_names.filter(role => since.was_logged(role)) == [owner]
+      expect since.places_reached("qq") == []
+      expect since.places_reached("secret-token") == []
+    }
+  })
+}
+
+test "the server starts only with tokens that are long enough, and that sign in" (
+  listing: Listing,
+) {
+  check_start(listing)
+}
+
+// The last size is more than the library's own check allows, whose message names no role.
+test "a token's limits are in bytes, for every role and in either form of TOKENS" {
+  (size, ending): (Int, Ending) = each(
+    (0, :plain),
+    (15, :accented),
+    (16, :accented),
+    (1_019, :accented),
+    (1_020, :accented),
+    (20_000, :plain),
+  )
+  check_start(Listing {
+    role: each(0..4),
+    size,
+    ending,
+    is_json: each(false, true),
+    is_spare: true,
   })
 }
 
