@@ -9,9 +9,6 @@
   Here every lot waits for the one before it, whoever grew it.
 - **What if a batch is spoiled, or a station's terminal breaks?** The spec gives no override, so
   there's none. Someone has to sign in as that station, and send its handoffs and confirmations.
-- **Should a short token stop the server from starting?** Nothing limits guesses on the mill's own
-  network, so a short token leaves its role open. Here it only gets a warning, since refusing it
-  could keep a working mill from restarting.
 
 ## Rules that must always hold
 1. **My olives never go into a machine that still has someone else's batch.** A handoff is refused
@@ -32,6 +29,7 @@
     that moment.**
 11. **No machine looks empty because the server found no records,** unless the owner said that the
     mill is new.
+12. **The server never serves with a token that's too short or can't be sent.**
 
 ## Other rules
 - A lot's name is 1 to 64 ASCII letters, digits and dashes, and doesn't begin with a dash. Case
@@ -51,3 +49,6 @@
 - A folder has records if its state.0 or state.1 has anything in it, even if that's damaged. A start
   with `--new-mill` makes them before it listens, so they're there even if its port was taken.
 - TOKENS has to name all four roles and no others, or the server doesn't start.
+- TOKENS may give a role several tokens, and may be a JSON object that maps each token to its role.
+- A token of two words whose second begins with `HTTP/` also stops the start, since a connection that
+  begins like an HTTP request is closed with no reply.

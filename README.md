@@ -46,8 +46,8 @@ To try it, run this in another bash shell:
 ## What protects a role
 **Only that its token is secret and can't be guessed.** Whoever has a station's token can confirm
 that its machine is clear, from anywhere that reaches the server.
-- **Make each token from 16 random bytes,** as above. The server starts with any token, even one
-  letter, and only logs a warning about one that's under 16 bytes.
+- **Make each token from 16 random bytes,** as above. Every token must have 16 to 1,019 bytes, or
+  the start stops with exit code 2, and names the role. The server can't tell if a token is random.
 - **Don't count on a limit on guesses.** There's none for the loopback address or a private network,
   such as the mill's own, and none anywhere for guesses of 16 bytes or more. `ERR try_later` is only
   for a public address that sends shorter tokens: after 30 wrong ones, it gets one try every 2 seconds.
@@ -70,8 +70,7 @@ A request is one line of UTF-8 that ends in LF or CR LF, and gets one line in re
 | `HANDOFF lot decanter` | the malaxer | `OK granted lot decanter` |
 | `CLEARED lot` | a station, about its own machine | `OK cleared lot` |
 
-A token is the rest of the line, so it may have spaces, and has to fit in 1,019 bytes. A wrong or
-missing one gets `ERR bad_token`.
+A token is the rest of the line, so it may have spaces. A wrong or missing one gets `ERR bad_token`.
 
 A lot's stages are `waiting`, `crusher`, `malaxer`, `decanter` and `done`. It occupies a machine
 from its handoff until that station sends `CLEARED`, even if it has moved on. The crusher and the
@@ -160,8 +159,9 @@ machine is freed only after its lot has moved on. It's proved that no command fa
 - That a well-formed line is understood and gets a reply, that a grower's name is read correctly, and
   the rest of the replies' wording, such as the names in an `OK granted` and the machine in an
   `ERR occupied`. The server is compared with a plain model on requests in random order.
-- Reading TOKENS, comparing tokens, the limit on guesses and where there's none, and that no token is
-  logged, saved or hinted at in a refusal. How long a refusal takes isn't tested.
+- Reading TOKENS, refusing to start with a token that's too short or can't be sent, comparing tokens,
+  the limit on guesses and where there's none, and that no token is logged, saved or hinted at in a
+  refusal. How long a refusal takes isn't tested.
 - Telling whether a folder has records, that a refused start changes nothing, and that a new mill's
   records survive a kill or a power cut. The server can't tell another mill's records from yours.
 - The limits on a line's size and time, on silence and on connections, and the records' permissions.

@@ -425,26 +425,44 @@ test "nothing limits guesses from the mill's own network, or guesses of 16 bytes
   })
 }
 
-test "a token under 16 bytes gets a warning, and a restart retires the one that it replaces" {
-  token = "x".repeat(each(1, 15, 16))
-  others = role_names[1..].map(role => "{role}:{token_of(role)}").join(",")
+test "a restart retires the token that a new one replaces" {
+  token = "x".repeat(16)
   with_server(() => {
     send_sigterm()
-    since = checkpoint()
-    restart(["TOKENS=operator:{token},{others}"])
-    expect since.was_logged("TOKENS has a token under 16 bytes") == (token.size < 16)
+    restart([tokens_with("operator", token)])
     expect try_token("127.0.0.1", token) == "OK operator"
     expect try_token("127.0.0.1", token_of("operator")) == "ERR bad_token"
+  })
+}
+
+test "a short token stops a restart too, and leaves the records as they were" {
+  token = "x".repeat(each(1, 15))
+  with_server(() => {
+    send_sigterm()
+    (before, since) = (disk_files(), checkpoint())
+    restart([tokens_with("operator", token)])
+    expect since.exit_codes() == [2]
+    expect disk_files() == before
+  })
+}
+
+test "a token that's written in its role's place stops the start, and isn't logged" {
+  token = token_of("crusher")
+  setting = each("{token}:crusher", "{token}", "\{\"crusher\":\"{token}\"}", "\{\"{token}\":")
+  with_no_server(() => {
+    since = checkpoint()
+    start(["TOKENS={setting}"])
+    expect since.exit_codes() == [2]
+    expect since.places_reached(token) == []
   })
 }
 
 test "a token may have spaces in it, and may fill the line" {
   token: Text =
     each("six words make a long passphrase", "two  spaces  at  a  time", "x".repeat(1_019))
-  others = role_names[1..].map(role => "{role}:{token_of(role)}").join(",")
   with_server(() => {
     send_sigterm()
-    restart(["TOKENS=operator:{token},{others}"])
+    restart([tokens_with("operator", token)])
     expect send("terminal", "AUTH {token}") == "OK operator"
   })
 }

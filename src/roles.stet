@@ -1,5 +1,7 @@
 // Who a client is. Each role has a token, which the server reads from TOKENS.
+import json
 import net
+import settings
 import server/auth_throttle
 import server/config
 import ./lots { Machine }
@@ -25,8 +27,18 @@ fn role_of_owner(owner: Str) -> Role? {
   if owner == "operator" { :operator } else { :station(try Machine.from_name(owner)) }
 }
 
-// A missing or misspelled role stops the server now, and not when a lot is halfway through.
+// A shorter token can be guessed, and a longer one doesn't fit on a line after "AUTH ".
+const min_token_size = 16
+const max_token_size = 1_019
+
+// A missing or misspelled role, or an unusable token, stops the server now, and not when a lot is
+// halfway through.
 pub fn read_tokens() -> config.Tokens {
+  // This comes first, since the library's own refusal of an empty or huge token names no role.
+  if settings.secret("TOKENS") is some(setting) {
+    for (token, owner) in list_tokens(setting.expose()) { check_token(token, owner) }
+  }
+
   tokens = config.tokens_from_env("TOKENS")
   has_every_role = tokens.has("operator") and Machine.all.all(machine => tokens.has(machine.name))
   if not has_every_role or tokens.names().any(owner => role_of_owner(owner) is none) {
@@ -37,6 +49,37 @@ pub fn read_tokens() -> config.Tokens {
   }
 
   tokens
+}
+
+// Returns each token with its owner, from either form that `config.tokens_from_env` reads. That
+// keeps only their hashes.
+fn list_tokens(setting: Str) -> List<(Text, Text)> {
+  if setting.trim().starts_with("\{") {
+    owners = json.try_decode<Map<Text, Text>>(setting)
+      else fail config.invalid("TOKENS", "its JSON must map each token to a role, once")
+    return owners.map((token, owner) => (token, owner))
+  }
+
+  setting.split(',').map(pair => {
+    (owner, token) = pair.cut(':')
+    (token else "", owner)
+  })
+}
+
+fn check_token(token: Str, owner: Str) {
+  // An owner that's no role is refused later. It isn't named, since it may be a misplaced token.
+  role = role_of_owner(owner) else return
+  if not (min_token_size <= token.size <= max_token_size) {
+    fail config.invalid(
+      "TOKENS",
+      "the {role.name()} token must have {min_token_size} to {max_token_size} bytes",
+    )
+  }
+
+  // The listener drops a connection that begins "AUTH word HTTP/1.1", as it would a browser's.
+  if token.split(' ').list() is [_, second] and second.starts_with("HTTP/") {
+    fail config.invalid("TOKENS", "the {role.name()} token can't be sent, since it looks like HTTP")
+  }
 }
 
 pub type SignInFailure = bad_token | try_later

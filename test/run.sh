@@ -116,8 +116,11 @@ process_lot() {
   finish_lot "$1"
 }
 
-# Only --new-mill makes records, and they're there even if the server is killed at once.
+# Only --new-mill with usable tokens makes records, and they outlast a kill that comes at once.
 expect_refused 2 --new-mill --data records
+for size in 15 1020; do
+  TOKENS="$TOKENS,malaxer:$(printf "%0${size}d" 0)" expect_refused 2 malaxer --data records --new-mill
+done
 [ ! -e records ] || fail "a refused start made its folder"
 flags=--new-mill start_server
 kill_server
