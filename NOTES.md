@@ -1,14 +1,7 @@
 # Notes
 
 ## Open questions
-- **Should places be kept for the stations?** Here visitors can take every connection, and a station
-  that reconnects then gets `ERR busy`. The alternatives are a limit on visitors, or a port for them.
-- **Which station asks for a handoff?** The spec says only that stations do. Here it's the station
-  that has the lot, since it knows when its work is done. The crusher also asks for a waiting lot.
-- **May two lots of one grower share a machine?** The spec speaks of "the previous grower's batch".
-  Here every lot waits for the one before it, whoever grew it.
-- **What if a batch is spoiled, or a station's terminal breaks?** The spec gives no override, so
-  there's none. Someone has to sign in as that station, and send its handoffs and confirmations.
+None.
 
 ## Rules that must always hold
 1. **My olives never go into a machine that still has someone else's batch.** A handoff is refused
@@ -40,12 +33,16 @@
 - A line that's blank or isn't UTF-8 gets `ERR unknown_command`.
 - A line may have 1,024 bytes, and has to arrive within 30 seconds of its first byte. A slower
   one isn't run, and its connection is closed with no reply.
+- The station that has a lot asks for its handoff, and the crusher asks for a waiting one.
 - Waiting lots aren't a queue, so the crusher may take any of them. A refused handoff reserves nothing.
 - A lot can't be renamed or canceled. One that was registered by mistake just stays waiting.
+- Two lots of one grower wait for each other, like any two.
+- Whoever has a station's token may act for it when its terminal breaks. There's no other override,
+  and nothing for a spoiled batch.
 - Several connections may have one role. A role lasts until the connection ends or signs in again.
 - A silent connection is closed after a minute, or after 24 hours if it has signed in.
 - The server admits one connection for each 256 KB of its memory limit, or fewer if it's short of
-  file descriptors.
+  file descriptors. No places are kept for the stations.
 - A folder has records if its state.0 or state.1 has anything in it, even if that's damaged. A start
   with `--new-mill` makes them before it listens, so they're there even if its port was taken.
 - TOKENS has to name all four roles and no others, or the server doesn't start.
