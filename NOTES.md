@@ -10,7 +10,7 @@ None.
    late or repeated confirmation about an earlier lot frees nothing.
 3. **A dropped connection, a restart or a power cut never makes an occupied machine look empty.**
    Whatever was answered with `OK` is kept.
-4. **My lot visits the crusher, the malaxer and the decanter in that order,** once each.
+4. **My lot visits the crusher, a malaxer and the decanter in that order,** once each.
 5. **When two requests race for one machine, only one wins.**
 6. **My lot stays mine.** Only the operator registers lots, and a lot's name is never given to
    another.
@@ -23,6 +23,13 @@ None.
 11. **No machine looks empty because the server found no records,** unless the owner said that the
     mill is new.
 12. **The server never serves with a token that's too short or can't be sent.**
+13. **My lot goes into one malaxer only,** however its request is repeated, reworded or raced. Only
+    that malaxer's station can send it to the decanter or confirm that it has left.
+14. **No malaxer takes a lot while it's closed.** It stays closed until the operator opens it, even
+    through a start that leaves it out of TOKENS.
+15. **An occupied malaxer never goes missing from `MACHINES`.** A start that would leave it out stops.
+16. **A mill with one malaxer that sends no `any`, `CLOSE` or `OPEN` sees nothing of the others** in
+    its replies, unless it once had them.
 
 ## Other rules
 - A lot's name is 1 to 64 ASCII letters, digits and dashes, and doesn't begin with a dash. Case
@@ -34,7 +41,8 @@ None.
 - A line may have 1,024 bytes, and has to arrive within 30 seconds of its first byte. A slower
   one isn't run, and its connection is closed with no reply.
 - The station that has a lot asks for its handoff, and the crusher asks for a waiting one.
-- Waiting lots aren't a queue, so the crusher may take any of them. A refused handoff reserves nothing.
+- Waiting lots aren't a queue, so the crusher may take any of them. Nor do the malaxers queue for the
+  decanter. A refused handoff reserves nothing.
 - A lot can't be renamed or canceled. One that was registered by mistake just stays waiting.
 - Two lots of one grower wait for each other, like any two.
 - Whoever has a station's token may act for it when its terminal breaks. There's no other override,
@@ -45,7 +53,9 @@ None.
   file descriptors. No places are kept for the stations.
 - A folder has records if its state.0 or state.1 has anything in it, even if that's damaged. A start
   with `--new-mill` makes them before it listens, so they're there even if its port was taken.
-- TOKENS has to name all four roles and no others, or the server doesn't start.
+- TOKENS has to name the four roles, may name `malaxer2` to `malaxer12`, and may name no others, or
+  the server doesn't start.
+- A lot that got past the crusher before a mill could have several malaxers was granted `malaxer`.
 - TOKENS may give a role several tokens, and may be a JSON object that maps each token to its role.
 - A token of two words whose second begins with `HTTP/` also stops the start, since a connection that
   begins like an HTTP request is closed with no reply.
