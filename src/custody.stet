@@ -1,6 +1,6 @@
 // The rules that every change to the mill has to keep, whichever command makes it. They spell out
 // the order of the machines for themselves, so that a slip in the commands' table can't hide here.
-import ./lots { LotName, Machine, Stage }
+import ./lots { Lot, LotName, Machine, Malaxer, Stage }
 import ./mill { Mill }
 
 table is_next(from: Stage, to: Stage) -> Bool {
@@ -11,11 +11,17 @@ table is_next(from: Stage, to: Stage) -> Bool {
   _         | _         => false
 }
 
-table machine_at(stage: Stage) -> Machine? {
-  :crusher          => :crusher
-  :malaxer          => :malaxer
-  :decanter         => :decanter
-  :waiting or :done => none
+fn machine_of(lot: Lot) -> Machine? {
+  match lot.stage {
+    :crusher => :crusher
+    :malaxer => :malaxer(lot.malaxer)
+    :decanter => :decanter
+    :waiting | :done => none
+  }
+}
+
+fn holds_of_every_machine(rule: fn(Machine) -> Bool) -> Bool {
+  rule(:crusher) and Malaxer.all.all(malaxer => rule(:malaxer(malaxer))) and rule(:decanter)
 }
 
 pub fn lots_advance_in_order(before: Mill, after: Mill) -> Bool {
@@ -27,10 +33,17 @@ pub fn lots_advance_in_order(before: Mill, after: Mill) -> Bool {
   })
 }
 
+pub fn lots_keep_their_malaxers(before: Mill, after: Mill) -> Bool {
+  after.lots.all_changes(before.lots, (_, old_lot, new_lot) => {
+    was = old_lot else return true
+    was.stage is :waiting | :crusher or new_lot?.malaxer == was.malaxer
+  })
+}
+
 pub fn lots_enter_empty_machines(before: Mill, after: Mill) -> Bool {
   after.lots.all_changes(before.lots, (name, old_lot, new_lot) => {
     lot = new_lot else return true
-    machine = machine_at(lot.stage) else return true
+    machine = machine_of(lot) else return true
     old_lot?.stage == lot.stage
       or (before.occupant(machine) is none and after.occupant(machine) == name)
   })
@@ -38,18 +51,18 @@ pub fn lots_enter_empty_machines(before: Mill, after: Mill) -> Bool {
 
 // Otherwise a machine could wait for ever on a lot that its station can't confirm.
 pub fn occupants_have_entered(before: Mill, after: Mill) -> Bool {
-  Machine.all.all(machine => {
+  holds_of_every_machine(machine => {
     name = after.occupant(machine) else return true
     before.occupant(machine) == name
-      or (after.lots.get(name) is some(lot) and machine_at(lot.stage) == machine)
+      or (after.lots.get(name) is some(lot) and machine_of(lot) == machine)
   })
 }
 
 pub fn occupants_stay_until_gone(before: Mill, after: Mill) -> Bool {
-  Machine.all.all(machine => {
+  holds_of_every_machine(machine => {
     name = before.occupant(machine) else return true
     if after.occupant(machine) is some(occupant) { return occupant == name }
-    after.lots.get(name) is some(lot) and machine_at(lot.stage) != machine
+    after.lots.get(name) is some(lot) and machine_of(lot) != machine
   })
 }
 
@@ -58,7 +71,7 @@ pub fn occupants_stay_until_gone(before: Mill, after: Mill) -> Bool {
 // A machine that has a lot in it never looks empty, and names that very lot.
 pub spec fn tracks_every_batch(state: Mill) -> Bool {
   every name: LotName {
-    if state.lots.row(name) is some(lot) and machine_at(lot.stage) is some(machine) {
+    if state.lots.row(name) is some(lot) and machine_of(lot) is some(machine) {
       state.occupant(machine) == name
     }
   }
@@ -69,6 +82,9 @@ pub proof fn batches_never_mix(state: Mill, first: LotName, second: LotName) {
   require tracks_every_batch(state)
   require state.lots.row(first)?.stage is some(:crusher | :malaxer | :decanter)
   require state.lots.row(first)?.stage == state.lots.row(second)?.stage
+  require if state.lots.row(first)?.stage is some(:malaxer) {
+    state.lots.row(first)?.malaxer == state.lots.row(second)?.malaxer
+  }
 
   claim first == second
 }

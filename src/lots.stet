@@ -11,16 +11,75 @@ pub type Grower = Text where is_grower(it)
 // How far a lot has got. The cases are in the order that it goes through them.
 pub type Stage = waiting | crusher | malaxer | decanter | done
 
-// A machine takes lots that are at the stage `source`, and brings them to `stage`.
-pub table Machine | source: Stage | stage: Stage {
-  crusher         | :waiting      | :crusher
-  malaxer         | :crusher      | :malaxer
-  decanter        | :malaxer      | :decanter
+// Every malaxer that a mill can have, in number order. Plain `malaxer` is number 1.
+pub type Malaxer =
+  | malaxer
+  | malaxer2
+  | malaxer3
+  | malaxer4
+  | malaxer5
+  | malaxer6
+  | malaxer7
+  | malaxer8
+  | malaxer9
+  | malaxer10
+  | malaxer11
+  | malaxer12
+
+pub type Machine = crusher | malaxer(Malaxer) | decanter
+
+pub fn Machine.name(self) -> Str {
+  match self {
+    :crusher => "crusher"
+    :malaxer(which) => which.name
+    :decanter => "decanter"
+  }
 }
 
-pub data Lot { grower: Grower, stage: Stage }
+pub fn machine_named(name: Str) -> Machine? {
+  match name {
+    "crusher" => :crusher
+    "decanter" => :decanter
+    else => :malaxer(try Malaxer.from_name(name))
+  }
+}
+
+// A machine takes lots that are at the stage `source`, and brings them to `stage`.
+pub fn Machine.source(self) -> Stage {
+  match self {
+    :crusher => :waiting
+    :malaxer(_) => :crusher
+    :decanter => :malaxer
+  }
+}
+
+pub fn Machine.stage(self) -> Stage {
+  match self {
+    :crusher => :crusher
+    :malaxer(_) => :malaxer
+    :decanter => :decanter
+  }
+}
+
+pub data Lot {
+  grower: Grower,
+  stage: Stage,
+
+  // The one that it was granted, which means nothing until it's past the crusher. Records from
+  // before a mill could have several lack this field, so its default has to stay number 1.
+  malaxer: Malaxer = :malaxer,
+}
 
 pub fn Lot.has_reached(self, stage: Stage) -> Bool { Int(@stage) >= Int(stage) }
+
+pub fn Lot.granted_malaxer(self) -> Malaxer? {
+  if @has_reached(:malaxer) { @malaxer } else { none }
+}
+
+// While a lot is in a malaxer, its stage goes by that malaxer's name.
+pub fn Lot.stage_name(self) -> Str {
+  if @stage is :malaxer { @malaxer.name } else { @stage.name }
+}
 
 // A name can't begin with a dash, since replies use one for "no lot".
 fn is_lot_name(text: Str) -> Bool {

@@ -1,6 +1,6 @@
 // TOKENS=operator:…,crusher:…,malaxer:…,decanter:… olive-relay --listen HOST:PORT --data DIR
 //
-// README.md has the protocol.
+// TOKENS may also name malaxer2 to malaxer12. README.md has the protocol.
 import cli
 import net
 import system
@@ -8,6 +8,7 @@ import tasks
 import server/config
 import server/listener
 import server/saved_state
+import ./lots { Malaxer }
 import ./mill { database }
 import ./protocol
 import ./records
@@ -31,7 +32,7 @@ claim before roles.sign_in(_, token, _) inside talk.respond {
 }
 
 // A request is a whole line, and the latest from its own connection.
-claim before protocol.parse(line) inside talk.handle_connection {
+claim before protocol.parse(line, _) inside talk.handle_connection {
   last listener.Connection.read_line returned received and received == line
 }
 
@@ -51,13 +52,13 @@ data Options is cli.Cli {
   new_mill: Bool,       // for the very first start only: make the records, with every machine empty
 }
 
-fn serve(address: net.Address, tokens: config.Tokens) {
+fn serve(address: net.Address, tokens: config.Tokens, malaxers: [Malaxer]) {
   has_listened = listener.serve(
     address.host,
     address.port,
     talk.options,
     port => Console.line("listening on {address.line_with_port(port)}"),
-    connection => talk.handle_connection(edit connection, tokens),
+    connection => talk.handle_connection(edit connection, tokens, malaxers),
     talk.send_goodbye,
   )
   if not has_listened { tasks.quit(1) }
@@ -74,7 +75,8 @@ fn main() {
   system.private_file_modes()  // so that this machine's other users can't read what it saves
   options = cli.read<Options>("olive-relay")
   tokens = roles.read_tokens()
+  malaxers = roles.list_malaxers(tokens)
   with saved_state.Store = records.open(options.data.path(), options.new_mill) {
-    database.upkeep().run(() => serve(options.listen, tokens))
+    database.upkeep().run(() => serve(options.listen, tokens, malaxers))
   }
 }

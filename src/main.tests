@@ -17,10 +17,13 @@ fn token_of(role: Str) -> Text { "secret-token-of-the-{role}" }
 
 fn flags_for(folder: Str) -> List<Text> { ["--listen", "127.0.0.1:8090", "--data", folder] }
 
+fn tokens_for(owners: [Str]) -> Text {
+  "TOKENS=" + owners.map(owner => "{owner}:{token_of(owner)}").join(",")
+}
+
 // The settings for a mill's first start.
 fn settings_for(owners: [Str]) -> List<Text> {
-  tokens = owners.map(owner => "{owner}:{token_of(owner)}").join(",")
-  flags_for("records") + ["--new-mill", "TOKENS={tokens}"]
+  flags_for("records") + ["--new-mill", tokens_for(owners)]
 }
 
 // Starts the server on the mill's records, with these variables changed.
@@ -74,10 +77,10 @@ fn clear(station: Str, name: Str) {
   expect send(station, "CLEARED {name}") == "OK cleared {name}"
 }
 
-// Takes a waiting lot into the malaxer, and clears the crusher behind it.
-fn bring_to_malaxer(name: Str) {
+// Takes a waiting lot into a malaxer, and clears the crusher behind it.
+fn bring_to_malaxer(name: Str, malaxer: Str = "malaxer") {
   hand_off("crusher", name, "crusher")
-  hand_off("crusher", name, "malaxer")
+  hand_off("crusher", name, malaxer)
   clear("crusher", name)
 }
 
@@ -315,6 +318,105 @@ test "anyone can see which lot occupies each machine" {
   })
 }
 
+// ## Several malaxers
+
+// TOKENS has these out of order, and malaxer10 also comes first in the alphabet.
+const other_malaxers: List<Str> = ["malaxer10", "malaxer2"]
+
+// Starts a new mill that has those too, with A17, B4 and C9 waiting.
+fn with_three_malaxers(scenario: fn()) {
+  with_server(() => {
+    send_sigterm()
+    restart([tokens_for(role_names + other_malaxers)])
+    reconnect_roles()
+    for malaxer in other_malaxers { sign_in(malaxer, malaxer) }
+    expect send("operator", "REGISTER A17 Ana Ruiz") == "OK registered A17"
+    register(["B4", "C9"])
+    scenario()
+  })
+}
+
+// Starts that server again with these malaxers beside number 1, and gives each role a new
+// connection.
+fn restart_with(malaxers: List<Str>) {
+  restart([tokens_for(role_names + malaxers)])
+  reconnect_roles()
+  for malaxer in malaxers {
+    close(malaxer)
+    sign_in(malaxer, malaxer)
+  }
+}
+
+test "lots are malaxed side by side, and each is at the stage that's named after its malaxer" {
+  with_three_malaxers(() => {
+    expect send("grower", "MACHINES") == "OK crusher=- malaxer=- malaxer2=- malaxer10=- decanter=-"
+    bring_to_malaxer("A17", "malaxer2")
+    bring_to_malaxer("B4", "malaxer10")
+    hand_off("crusher", "C9", "crusher")
+    expect send("crusher", "HANDOFF C9 malaxer2") == "ERR occupied malaxer2 A17"
+    expect send("crusher", "HANDOFF C9 malaxer3") == "ERR bad_arguments"
+    expect send("malaxer2", "HANDOFF C9 malaxer") == "ERR not_allowed"
+    hand_off("crusher", "C9", "malaxer")
+
+    expect send("grower", "WHERE A17") == "OK A17 malaxer2 Ana Ruiz"
+    expect send("crusher", "HANDOFF A17 crusher") == "ERR moved_on A17 malaxer2"
+    expect send("decanter", "CLEARED B4") == "ERR too_early B4 malaxer10"
+
+    hand_off("malaxer10", "B4", "decanter")
+    expect send("malaxer2", "HANDOFF A17 decanter") == "ERR occupied decanter B4"
+    clear("malaxer10", "B4")
+    power_loss()
+    restart_with(other_malaxers)
+    expect send("operator", "MACHINES")
+      == "OK crusher=C9 malaxer=C9 malaxer2=A17 malaxer10=- decanter=B4"
+  })
+}
+
+test "once a lot has a malaxer, any other is the wrong one, however far the lot has gone" {
+  (granted, other) =
+    each(("malaxer", "malaxer2"), ("malaxer2", "malaxer"), ("malaxer2", "malaxer10"))
+  with_three_malaxers(() => {
+    for line in ["HANDOFF A17 decanter", "CLEARED A17"] {
+      for station in [granted, other] { expect send(station, line) == "ERR too_early A17 waiting" }
+    }
+
+    bring_to_malaxer("B4", other)
+    bring_to_malaxer("A17", granted)
+    expect_wrong_malaxer("A17", granted, other)
+    hand_off(granted, "A17", "decanter")
+    expect_wrong_malaxer("A17", granted, other)
+    for station in [granted, "decanter"] {
+      clear(station, "A17")
+      expect_wrong_malaxer("A17", granted, other)
+    }
+
+    expect send("crusher", "HANDOFF A17 {granted}") == "ERR moved_on A17 done"
+  })
+}
+
+fn expect_wrong_malaxer(name: Str, granted: Str, other: Str) {
+  before = send("operator", "MACHINES")
+  refusal = "ERR wrong_malaxer {name} {granted}"
+  expect send("crusher", "HANDOFF {name} {other}") == refusal
+  expect send(other, "HANDOFF {name} decanter") == refusal
+  expect send(other, "CLEARED {name}") == refusal
+  expect send(other, "HANDOFF {name} {other}") == "ERR not_allowed"
+  expect send("operator", "MACHINES") == before
+}
+
+test "when malaxers race for the decanter, one wins and the other is told which" {
+  with_three_malaxers(() => {
+    requests: List<(Str, Str)> = [("malaxer2", "A17"), ("malaxer10", "B4")]
+    for (malaxer, name) in requests { bring_to_malaxer(name, malaxer) }
+    replies = simulate(
+      only: [],
+      () => tasks.map(requests, ((malaxer, name)) => send(malaxer, "HANDOFF {name} decanter")),
+    )
+    expect replies == ["OK granted A17 decanter", "ERR occupied decanter A17"]
+      or replies == ["ERR occupied decanter B4", "OK granted B4 decanter"]
+  })
+}
+
 // ## Signing in
 
 test "only the operator registers lots" {
@@ -362,11 +464,14 @@ test "a role ends with its connection, or at the next sign-in" {
   })
 }
 
-test "the server doesn't start unless the tokens are for exactly the four roles" {
+test "the server doesn't start unless the tokens are for the four roles, and malaxers 2 to 12 at most" {
   owners: List<Str> = each(
     ["operator", "crusher", "malaxer"],
     ["crusher", "malaxer", "decanter"],
     ["operator", "crusher", "malaxer", "decanter", "press"],
+    ["operator", "crusher", "malaxer", "decanter", "malaxer1"],
+    ["operator", "crusher", "malaxer", "decanter", "malaxer13"],
+    ["operator", "crusher", "malaxer2", "decanter"],
   )
   settings = settings_for(owners)
   scenarios.run(main, autostart: false, settings: settings.map(setting => setting[..]), () => {
@@ -469,15 +574,16 @@ test "a token may have spaces in it, and may fill the line" {
 
 test "a token of 15 or 1,020 bytes stops the start, and one of 16 or 1,019 signs in" {
   (wrong, right) = each(("x".repeat(15), "x".repeat(16)), ("x".repeat(1_020), "x".repeat(1_019)))
+  owner = each("malaxer", "malaxer12")
   with_no_server(() => {
     since = checkpoint()
-    start([tokens_with("malaxer", wrong)])
+    start([tokens_with(owner, wrong)])
     expect since.exit_codes() == [2]
-    expect since.was_logged("malaxer")
+    expect since.was_logged(owner)
     expect since.places_reached(wrong.first_bytes(15)) == []
 
-    start([tokens_with("malaxer", right)])
-    expect send("terminal", "AUTH {right}{each("", "\r")}") == "OK malaxer"
+    start([tokens_with(owner, right)])
+    expect send("terminal", "AUTH {right}{each("", "\r")}") == "OK {owner}"
   })
 }
 

@@ -2,7 +2,7 @@
 import server/saved_state
 import server/store
 import ./custody
-import ./lots { Grower, Lot, LotName, Machine, Stage }
+import ./lots { Grower, Lot, LotName, Machine, Malaxer }
 import ./promises
 import ./roles { Role }
 
@@ -15,6 +15,9 @@ pub type Mill {
   crusher: LotName? = none,
   malaxer: LotName? = none,
   decanter: LotName? = none,
+
+  // The occupants of malaxers 2 to 12. Number 1's stays in `malaxer`, where older records have it.
+  other_malaxers: Map<Malaxer, LotName> = Map(),
 }
 
 pub Mill is store.Tables
@@ -28,6 +31,12 @@ pub Mill is saved_state.Stored {
       custody.lots_advance_in_order(before, after),
     )
     proved require kept_order
+
+    kept_malaxer = tx.keeps_rule(
+      "a lot keeps the malaxer that it was granted",
+      custody.lots_keep_their_malaxers(before, after),
+    )
+    proved require kept_malaxer
 
     kept_entry = tx.keeps_rule(
       "a lot enters only an empty machine, and then occupies it",
@@ -67,9 +76,10 @@ pub type Refusal =
   | not_allowed                            // The client's role may not ask for that.
   | exists(name: LotName, grower: Grower)  // That name has been given to this grower's lot.
   | unknown_lot(name: LotName)
-  | too_early(name: LotName, stage: Stage)  // The lot has to go further first.
+  | wrong_malaxer(name: LotName, granted: Malaxer)
+  | too_early(name: LotName, lot: Lot)  // The lot has to go further first.
   | already_granted(name: LotName, machine: Machine)  // The lot is in that machine now.
-  | moved_on(name: LotName, stage: Stage)  // The lot has been there, and is now at this stage.
+  | moved_on(name: LotName, lot: Lot)  // The lot has been there, and has gone further since.
   | occupied(machine: Machine, occupant: LotName)
   | not_handed_off(name: LotName, machine: Machine)   // The lot still has nowhere else to be.
   | already_cleared(name: LotName, machine: Machine)  // The confirmation is late or repeated.
@@ -79,7 +89,8 @@ pub fn Mill.lot(self, name: LotName) -> Lot { @lots.get(name) else fail Refusal.
 pub fn Mill.occupant(self, machine: Machine) -> LotName? {
   match machine {
     :crusher => @crusher
-    :malaxer => @malaxer
+    :malaxer(:malaxer) => @malaxer
+    :malaxer(other) => @other_malaxers.get(other)
     :decanter => @decanter
   }
 }
@@ -87,7 +98,11 @@ pub fn Mill.occupant(self, machine: Machine) -> LotName? {
 fn Mill.set_occupant(edit self, machine: Machine, take occupant: LotName?) {
   match machine {
     :crusher => @crusher = occupant
-    :malaxer => @malaxer = occupant
+    :malaxer(:malaxer) => @malaxer = occupant
+    :malaxer(other) => match occupant {
+      some(name) => @other_malaxers[other] = name
+      none => _ = @other_malaxers.swap_remove(other)
+    }
     :decanter => @decanter = occupant
   }
 }
@@ -117,7 +132,7 @@ pub fn Mill.apply(edit self, role: Role, command: Command) {
     if (old @lots).row(name) is some(was) and @lots.row(name) != was {
       @lots.row(name) is some(lot)
         and lot.grower == was.grower
-        and promises.asks_to_move(role, command, name, was.stage, lot.stage)
+        and promises.asks_to_move(role, command, name, was, lot)
     }
   }
 
@@ -184,15 +199,25 @@ fn Mill.register(edit self, role: Role, name: LotName, grower: Grower) {
 }
 
 fn Mill.hand_off(edit self, role: Role, name: LotName, machine: Machine) {
-  if role != roles.requester(machine) { fail Refusal.not_allowed }
+  if not roles.may_request(role, machine) { fail Refusal.not_allowed }
   lot = @lot(name)
-  if lot.stage == machine.stage { fail Refusal.already_granted(name, machine) }
-  if lot.has_reached(machine.stage) { fail Refusal.moved_on(name, lot.stage) }
-  if lot.stage != machine.source { fail Refusal.too_early(name, lot.stage) }
+  check_malaxer(name, lot, machine)
+  if role is :station(sender) { check_malaxer(name, lot, sender) }
+  if lot.stage == machine.stage() { fail Refusal.already_granted(name, machine) }
+  if lot.has_reached(machine.stage()) { fail Refusal.moved_on(name, lot) }
+  if lot.stage != machine.source() { fail Refusal.too_early(name, lot) }
   if @occupant(machine) is some(occupant) { fail Refusal.occupied(machine, occupant) }
 
   @set_occupant(machine, name)
-  @lots.put(name, Lot { ..lot, stage: machine.stage })
+  malaxer = if machine is :malaxer(granted) { granted } else { lot.malaxer }
+  @lots.put(name, Lot { ..lot, stage: machine.stage(), malaxer })
+}
+
+// Once a lot has been granted a malaxer, no other has anything to do with it.
+fn check_malaxer(name: LotName, lot: Lot, machine: Machine) {
+  if machine is :malaxer(asked) and lot.granted_malaxer() is some(granted) and granted != asked {
+    fail Refusal.wrong_malaxer(name, granted)
+  }
 }
 
 // A station confirms that a lot has cleared out of its own machine. The decanter has no machine to
@@ -200,12 +225,13 @@ fn Mill.hand_off(edit self, role: Role, name: LotName, machine: Machine) {
 fn Mill.confirm_cleared(edit self, role: Role, name: LotName) {
   :station(machine) = role else fail Refusal.not_allowed
   lot = @lot(name)
-  if not lot.has_reached(machine.stage) { fail Refusal.too_early(name, lot.stage) }
+  check_malaxer(name, lot, machine)
+  if not lot.has_reached(machine.stage()) { fail Refusal.too_early(name, lot) }
   if @occupant(machine) != name { fail Refusal.already_cleared(name, machine) }
 
   if machine is :decanter {
     @lots.put(name, Lot { ..lot, stage: :done })
-  } else if lot.stage == machine.stage {
+  } else if lot.stage == machine.stage() {
     fail Refusal.not_handed_off(name, machine)
   }
 

@@ -1,4 +1,5 @@
 // These tests break each rule in `Mill.rules` on purpose, which the commands never do.
+import ./lots { Stage }
 
 // Returns whether the rules allow this edit, in a mill where A is in the malaxer and hasn't cleared
 // the crusher, and B is waiting.
@@ -13,12 +14,12 @@ fn is_allowed(make_edit: fn(edit Mill)) -> Bool {
   tx.broken_rule is none
 }
 
-fn Mill.place(edit self, name: LotName, stage: Stage) {
-  @lots.put(name, Lot { grower: "Ana", stage })
+fn Mill.place(edit self, name: LotName, stage: Stage, malaxer: Malaxer = :malaxer) {
+  @lots.put(name, Lot { grower: "Ana", stage, malaxer })
 }
 
 fn Mill.admit(edit self, name: LotName, machine: Machine) {
-  @place(name, machine.stage)
+  @place(name, machine.stage())
   @set_occupant(machine, name)
 }
 
@@ -31,6 +32,19 @@ test "a lot can't skip a stage, go back, change hands or vanish" {
   expect not is_allowed(state => state.lots.remove("B"))
 }
 
+test "a lot can't be moved to another malaxer, or be said to have been in one" {
+  expect not is_allowed(state => {
+    state.place("A", :malaxer, :malaxer2)
+    state.set_occupant(:malaxer(:malaxer), none)
+    state.set_occupant(:malaxer(:malaxer2), "A")
+  })
+
+  expect not is_allowed(state => {
+    state.place("A", :decanter, :malaxer2)
+    state.set_occupant(:decanter, "A")
+  })
+}
+
 test "a lot can't enter an occupied machine, or enter one without occupying it" {
   expect is_allowed(state => state.admit("A", :decanter))
   expect not is_allowed(state => state.place("A", :decanter))
@@ -39,11 +53,12 @@ test "a lot can't enter an occupied machine, or enter one without occupying it" 
 }
 
 test "an empty machine can't be given an occupant that's elsewhere, or doesn't exist" {
-  expect not is_allowed(state => state.set_occupant(:decanter, each("A", "B", "C")))
+  machine: Machine = each(:decanter, :malaxer(:malaxer2), :malaxer(:malaxer12))
+  expect not is_allowed(state => state.set_occupant(machine, each("A", "B", "C")))
 }
 
 test "a machine can't be freed while its lot is in it, or change its occupant" {
   expect is_allowed(state => state.set_occupant(:crusher, none))
-  expect not is_allowed(state => state.set_occupant(:malaxer, none))
+  expect not is_allowed(state => state.set_occupant(:malaxer(:malaxer), none))
   expect not is_allowed(state => state.set_occupant(:crusher, "B"))
 }

@@ -1,21 +1,17 @@
 // What the claims on `Mill.apply` promise to growers and stations. This is written from NOTES.md
 // and README.md, and uses none of the commands' tables or helpers, so that it can't share a slip.
-import ./lots { Lot, LotName, Machine, Stage }
+import ./lots { Lot, LotName, Machine, Malaxer, Stage }
 import ./mill { Command, Mill, Refusal }
 import ./roles { Role }
 
-// Whether this is the one request that takes the lot from the stage `from` to the stage `to`.
-pub spec fn asks_to_move(
-  role: Role,
-  command: Command,
-  name: LotName,
-  from: Stage,
-  to: Stage,
-) -> Bool {
-  match (from, to) {
+// Whether this is the one request that takes the lot from how it `was` to how it is `now`.
+pub spec fn asks_to_move(role: Role, command: Command, name: LotName, was: Lot, now: Lot) -> Bool {
+  match (was.stage, now.stage) {
     (:waiting, :crusher) => role is :station(:crusher) and command == :hand_off(name, :crusher)
-    (:crusher, :malaxer) => role is :station(:crusher) and command == :hand_off(name, :malaxer)
-    (:malaxer, :decanter) => role is :station(:malaxer) and command == :hand_off(name, :decanter)
+    (:crusher, :malaxer) =>
+      role is :station(:crusher) and command == :hand_off(name, :malaxer(now.malaxer))
+    (:malaxer, :decanter) =>
+      role == :station(:malaxer(was.malaxer)) and command == :hand_off(name, :decanter)
     (:decanter, :done) => role is :station(:decanter) and command == :confirm_cleared(name)
     else => false
   }
@@ -23,10 +19,27 @@ pub spec fn asks_to_move(
 
 spec fn stage_of(state: Mill, name: LotName) -> Stage? { state.lots.row(name)?.stage }
 
+pub spec fn malaxer_of(state: Mill, name: LotName) -> Malaxer? {
+  lot = try state.lots.row(name)
+  if lot.stage is :malaxer | :decanter | :done { lot.malaxer } else { none }
+}
+
+// What replies call the lot's stage.
+pub spec fn stage_word(lot: Lot) -> Str {
+  match lot.stage {
+    :malaxer => lot.malaxer.name
+    else => lot.stage.name
+  }
+}
+
 // A lot that has moved on isn't in the machine, even if it still occupies it.
 pub spec fn is_in_machine(state: Mill, name: LotName, machine: Machine) -> Bool {
-  stage_of(state, name) is some(stage)
-    and (machine, stage) is (:crusher, :crusher) | (:malaxer, :malaxer) | (:decanter, :decanter)
+  stage = stage_of(state, name)
+  match machine {
+    :crusher => stage is some(:crusher)
+    :malaxer(which) => stage is some(:malaxer) and malaxer_of(state, name) == which
+    :decanter => stage is some(:decanter)
+  }
 }
 
 // Whether the lot is next for this machine, and the right station is asking.
@@ -34,8 +47,8 @@ pub spec fn is_due(state: Mill, role: Role, name: LotName, machine: Machine) -> 
   stage = stage_of(state, name)
   match machine {
     :crusher => role is :station(:crusher) and stage is some(:waiting)
-    :malaxer => role is :station(:crusher) and stage is some(:crusher)
-    :decanter => role is :station(:malaxer) and stage is some(:malaxer)
+    :malaxer(_) => role is :station(:crusher) and stage is some(:crusher)
+    :decanter => role is :station(:malaxer(sender)) and is_in_machine(state, name, :malaxer(sender))
   }
 }
 
@@ -50,7 +63,9 @@ pub spec fn is_proper(state: Mill, role: Role, command: Command) -> Bool {
       and state.occupant(machine) == name
       and match machine {
         :crusher => stage_of(state, name) is some(:malaxer | :decanter | :done)
-        :malaxer | :decanter => stage_of(state, name) is some(:decanter | :done)
+        :malaxer(which) =>
+          stage_of(state, name) is some(:decanter | :done) and malaxer_of(state, name) == which
+        :decanter => stage_of(state, name) is some(:decanter | :done)
       }
   }
 }
@@ -75,7 +90,7 @@ pub spec fn was_granted(state: Mill, name: LotName, machine: Machine) -> Bool {
   stage = stage_of(state, name)
   match machine {
     :crusher => stage is some(:crusher | :malaxer | :decanter | :done)
-    :malaxer => stage is some(:malaxer | :decanter | :done)
+    :malaxer(which) => malaxer_of(state, name) == which
     :decanter => stage is some(:decanter | :done)
   }
 }
@@ -88,39 +103,54 @@ pub spec fn was_cleared(state: Mill, name: LotName, machine: Machine) -> Bool {
 spec fn may_send(role: Role, command: Command) -> Bool {
   match command {
     :register(_, _) => role is :operator
-    :hand_off(_, :crusher | :malaxer) => role is :station(:crusher)
-    :hand_off(_, :decanter) => role is :station(:malaxer)
+    :hand_off(_, :crusher | :malaxer(_)) => role is :station(:crusher)
+    :hand_off(_, :decanter) => role is :station(:malaxer(_))
     :confirm_cleared(_) => role is :station(_)
+  }
+}
+
+// The lot, and the malaxer that a request would send it to, or that speaks for it.
+spec fn lot_and_malaxer(role: Role, command: Command) -> (LotName, Malaxer)? {
+  match (role, command) {
+    (_, :hand_off(name, :malaxer(which))) => (name, which)
+    (:station(:malaxer(which)), :hand_off(name, :decanter) | :confirm_cleared(name)) =>
+      (name, which)
+    else => none
   }
 }
 
 // Whether the refusal is about this very request, and what it says of the mill is true.
 pub spec fn is_true_refusal(state: Mill, role: Role, command: Command, refusal: Refusal) -> Bool {
   if not may_send(role, command) { return refusal is :not_allowed }
+  if lot_and_malaxer(role, command) is some((name, which))
+      and malaxer_of(state, name) is some(granted)
+      and granted != which {
+    return refusal == :wrong_malaxer(name, granted)
+  }
+
   match refusal {
-    :not_allowed => false
+    :not_allowed | :wrong_malaxer(_, _) => false
     :exists(name, grower) =>
       command is :register(asked, _) and asked == name and state.lots.row(name)?.grower == grower
     :unknown_lot(name) => (command is :hand_off(asked, _) | :confirm_cleared(asked))
       and asked == name
       and state.lots.row(name) is none
-    :too_early(name, stage) =>
-      stage_of(state, name) == stage and is_early(state, role, command, name)
+    :too_early(name, lot) => state.lots.row(name) == lot and is_early(state, role, command, name)
     :already_granted(name, machine) =>
       command == :hand_off(name, machine) and is_in_machine(state, name, machine)
-    :moved_on(name, stage) => command is :hand_off(asked, machine)
+    :moved_on(name, lot) => command is :hand_off(asked, machine)
       and asked == name
       and was_granted(state, name, machine)
       and not is_in_machine(state, name, machine)
-      and stage_of(state, name) == stage
+      and state.lots.row(name) == lot
     :occupied(machine, occupant) => command is :hand_off(name, asked)
       and asked == machine
       and is_due(state, role, name, machine)
       and state.occupant(machine) == occupant
     :not_handed_off(name, machine) => is_confirmation(role, command, name, machine)
       and state.occupant(machine) == name
-      and (machine, stage_of(state, name)) is (:crusher, some(:crusher))
-        | (:malaxer, some(:malaxer))
+      and machine is not :decanter
+      and is_in_machine(state, name, machine)
     :already_cleared(name, machine) =>
       is_confirmation(role, command, name, machine) and was_cleared(state, name, machine)
   }
@@ -148,8 +178,8 @@ pub spec fn is_confirmation(role: Role, command: Command, name: LotName, machine
 spec fn is_early(state: Mill, role: Role, command: Command, name: LotName) -> Bool {
   match command {
     :register(_, _) | :hand_off(_, :crusher) => false
-    :hand_off(asked, :malaxer) => asked == name and not was_granted(state, name, :crusher)
-    :hand_off(asked, :decanter) => asked == name and not was_granted(state, name, :malaxer)
+    :hand_off(asked, :malaxer(_)) => asked == name and not was_granted(state, name, :crusher)
+    :hand_off(asked, :decanter) => asked == name and malaxer_of(state, name) is none
     :confirm_cleared(asked) =>
       asked == name and role is :station(machine) and not was_granted(state, name, machine)
   }

@@ -1,12 +1,14 @@
 // The wording of requests and replies, which README.md lists.
-import ./lots { Grower, Lot, LotName, Machine }
+import ./lots { Grower, Lot, LotName, Machine, Malaxer }
 import ./mill { Command, Mill, Refusal }
+import ./promises
 
 pub type Request = sign_in(token: Text) | locate(name: LotName) | list_machines | command(Command)
 
 pub type BadLine = unknown_command | bad_arguments
 
-pub fn parse(line: [u8]) -> Request {
+// `malaxers` are this mill's, and a request can name no other.
+pub fn parse(line: [u8], malaxers: [Malaxer]) -> Request {
   // A request names just the lot and the machine that its line does.
   claim if succeeds { line.utf8() is some(sent) and is_worded_as(result, sent) }
 
@@ -22,7 +24,8 @@ pub fn parse(line: [u8]) -> Request {
     ["WHERE", name] => :locate(parse_lot_name(name))
     ["MACHINES"] => :list_machines
     ["REGISTER", name, _, ..] => :command(:register(parse_lot_name(name), parse_grower(words[2..])))
-    ["HANDOFF", name, machine] => :command(:hand_off(parse_lot_name(name), parse_machine(machine)))
+    ["HANDOFF", name, machine] =>
+      :command(:hand_off(parse_lot_name(name), parse_machine(machine, malaxers)))
     ["CLEARED", name] => :command(:confirm_cleared(parse_lot_name(name)))
     ["WHERE" | "MACHINES" | "REGISTER" | "HANDOFF" | "CLEARED", ..] => fail BadLine.bad_arguments
     else => fail BadLine.unknown_command
@@ -38,7 +41,7 @@ spec fn is_worded_as(request: Request, line: Str) -> Bool {
     :list_machines => words.size == 1 and words[0] == "MACHINES"
     :command(:register(name, _)) => words.size >= 3 and words[0] == "REGISTER" and words[1] == name
     :command(:hand_off(name, machine)) =>
-      words.size == 3 and words[0] == "HANDOFF" and words[1] == name and words[2] == machine.name
+      words.size == 3 and words[0] == "HANDOFF" and words[1] == name and words[2] == machine.name()
     :command(:confirm_cleared(name)) =>
       words.size == 2 and words[0] == "CLEARED" and words[1] == name
   }
@@ -46,35 +49,49 @@ spec fn is_worded_as(request: Request, line: Str) -> Bool {
 
 fn parse_lot_name(word: Str) -> LotName { LotName.of(word) else fail BadLine.bad_arguments }
 
-fn parse_machine(word: Str) -> Machine { Machine.from_name(word) else fail BadLine.bad_arguments }
+fn parse_machine(word: Str, malaxers: [Malaxer]) -> Machine {
+  machine = lots.machine_named(word) else fail BadLine.bad_arguments
+  if machine is :malaxer(which) and not malaxers.has(which) { fail BadLine.bad_arguments }
+  machine
+}
 
 fn parse_grower(words: [Str]) -> Grower {
   Grower.of(words.join(" ")) else fail BadLine.bad_arguments
 }
 
 // A grower comes last in a reply, because it may have spaces.
-pub fn location_reply(name: LotName, lot: Lot) -> Text { "OK {name} {lot.stage.name} {lot.grower}" }
+pub fn location_reply(name: LotName, lot: Lot) -> Text {
+  "OK {name} {lot.stage_name()} {lot.grower}"
+}
 
-pub fn machines_reply(state: Mill) -> Text {
+pub fn machines_reply(state: Mill, malaxers: [Malaxer]) -> Text {
   // Each machine is shown with its own occupant, or with a dash, which isn't any lot's name.
   spec crusher = state.occupant(:crusher) else "-"
-  spec malaxer = state.occupant(:malaxer) else "-"
   spec decanter = state.occupant(:decanter) else "-"
-  claim result == "OK crusher={crusher} malaxer={malaxer} decanter={decanter}"
+  claim result == "OK crusher={crusher}{malaxer_entries(state, malaxers)} decanter={decanter}"
 
   var reply: Text = "OK"
-  for machine in Machine.all {
-    occupant = state.occupant(machine) else "-"
-    reply.add(" {machine.name}={occupant}")
-  }
-
+  add_machine(edit reply, state, :crusher)
+  for malaxer in malaxers { add_machine(edit reply, state, :malaxer(malaxer)) }
+  add_machine(edit reply, state, :decanter)
   reply
+}
+
+fn add_machine(edit reply: Text, state: Mill, machine: Machine) {
+  occupant = state.occupant(machine) else "-"
+  reply.add(" {machine.name()}={occupant}")
+}
+
+spec fn malaxer_entries(state: Mill, malaxers: [Malaxer]) -> Text {
+  last = malaxers.last() else return ""
+  occupant = state.occupant(:malaxer(last)) else "-"
+  "{malaxer_entries(state, malaxers[..malaxers.size - 1])} {last.name}={occupant}"
 }
 
 pub fn success_reply(command: Command) -> Text {
   match command {
     :register(name, _) => "OK registered {name}"
-    :hand_off(name, machine) => "OK granted {name} {machine.name}"
+    :hand_off(name, machine) => "OK granted {name} {machine.name()}"
     :confirm_cleared(name) => "OK cleared {name}"
   }
 }
@@ -84,9 +101,10 @@ pub fn refusal_reply(refusal: Refusal) -> Text {
   claim result.starts_with("ERR ")
   claim match refusal {
     :exists(name, grower) => result == "ERR exists {name} {grower}"
-    :already_granted(name, machine) => result == "ERR already_granted {name} {machine.name}"
-    :moved_on(name, stage) => result == "ERR moved_on {name} {stage.name}"
-    :already_cleared(name, machine) => result == "ERR already_cleared {name} {machine.name}"
+    :already_granted(name, machine) => result == "ERR already_granted {name} {machine.name()}"
+    :moved_on(name, lot) => result == "ERR moved_on {name} {promises.stage_word(lot)}"
+    :wrong_malaxer(name, granted) => result == "ERR wrong_malaxer {name} {granted.name}"
+    :already_cleared(name, machine) => result == "ERR already_cleared {name} {machine.name()}"
     else => not result.starts_with("ERR exists")
       and not result.starts_with("ERR already")
       and not result.starts_with("ERR moved_on")
@@ -99,11 +117,12 @@ pub fn refusal_reply(refusal: Refusal) -> Text {
     :not_allowed => "ERR not_allowed"
     :exists(name, grower) => "ERR exists {name} {grower}"
     :unknown_lot(name) => "ERR unknown_lot {name}"
-    :too_early(name, stage) => "ERR too_early {name} {stage.name}"
-    :already_granted(name, machine) => "ERR already_granted {name} {machine.name}"
-    :moved_on(name, stage) => "ERR moved_on {name} {stage.name}"
-    :occupied(machine, occupant) => "ERR occupied {machine.name} {occupant}"
-    :not_handed_off(name, machine) => "ERR not_handed_off {name} {machine.name}"
-    :already_cleared(name, machine) => "ERR already_cleared {name} {machine.name}"
+    :wrong_malaxer(name, granted) => "ERR wrong_malaxer {name} {granted.name}"
+    :too_early(name, lot) => "ERR too_early {name} {lot.stage_name()}"
+    :already_granted(name, machine) => "ERR already_granted {name} {machine.name()}"
+    :moved_on(name, lot) => "ERR moved_on {name} {lot.stage_name()}"
+    :occupied(machine, occupant) => "ERR occupied {machine.name()} {occupant}"
+    :not_handed_off(name, machine) => "ERR not_handed_off {name} {machine.name()}"
+    :already_cleared(name, machine) => "ERR already_cleared {name} {machine.name()}"
   }
 }

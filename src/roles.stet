@@ -4,7 +4,7 @@ import net
 import settings
 import server/auth_throttle
 import server/config
-import ./lots { Machine }
+import ./lots { Machine, Malaxer }
 
 // Every connection begins as a visitor's, which can only ask questions.
 pub type Role = visitor | operator | station(Machine)
@@ -13,19 +13,23 @@ pub fn Role.name(self) -> Str {
   match self {
     :visitor => "visitor"
     :operator => "operator"
-    :station(machine) => machine.name
+    :station(machine) => machine.name()
   }
 }
 
 // The station that has a lot asks to pass it on. No station has a waiting lot, so the crusher asks.
-pub table requester(destination: Machine) -> Role {
-  :crusher or :malaxer => :station(:crusher)
-  :decanter            => :station(:malaxer)
+pub fn may_request(role: Role, destination: Machine) -> Bool {
+  match destination {
+    :crusher | :malaxer(_) => role is :station(:crusher)
+    :decanter => role is :station(:malaxer(_))
+  }
 }
 
 fn role_of_owner(owner: Str) -> Role? {
-  if owner == "operator" { :operator } else { :station(try Machine.from_name(owner)) }
+  if owner == "operator" { :operator } else { :station(try lots.machine_named(owner)) }
 }
+
+const required_roles: List<Str> = ["operator", "crusher", "malaxer", "decanter"]
 
 // A shorter token can be guessed, and a longer one doesn't fit on a line after "AUTH ".
 const min_token_size = 16
@@ -40,15 +44,20 @@ pub fn read_tokens() -> config.Tokens {
   }
 
   tokens = config.tokens_from_env("TOKENS")
-  has_every_role = tokens.has("operator") and Machine.all.all(machine => tokens.has(machine.name))
+  has_every_role = required_roles.all(role => tokens.has(role))
   if not has_every_role or tokens.names().any(owner => role_of_owner(owner) is none) {
     fail config.invalid(
       "TOKENS",
-      "must name operator, crusher, malaxer and decanter, and no others",
+      "must name operator, crusher, malaxer and decanter, and no others but malaxer2 to malaxer12",
     )
   }
 
   tokens
+}
+
+// A mill has the malaxers that TOKENS names.
+pub fn list_malaxers(tokens: config.Tokens) -> List<Malaxer> {
+  Malaxer.all.filter(malaxer => tokens.has(malaxer.name))
 }
 
 // Returns each token with its owner, from either form that `config.tokens_from_env` reads. That
@@ -94,7 +103,7 @@ pub fn sign_in(socket: net.Conn, token: Str, tokens: config.Tokens) -> Role {
         :visitor => false
         :operator => owner == "operator"
         :station(:crusher) => owner == "crusher"
-        :station(:malaxer) => owner == "malaxer"
+        :station(:malaxer(which)) => owner == which.name
         :station(:decanter) => owner == "decanter"
       }
   }

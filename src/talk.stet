@@ -6,7 +6,9 @@ import server/config
 import server/listener
 import server/rules
 import server/saved_state
+import ./lots { Malaxer }
 import ./mill { Command, database, Mill, Refusal }
+import ./promises
 import ./protocol { BadLine }
 import ./roles { Role, SignInFailure }
 
@@ -24,7 +26,11 @@ pub const options: listener.Options = listener.Options {
   memory_per_connection: 128 << 10,
 }
 
-pub fn handle_connection(edit connection: listener.Connection, tokens: config.Tokens) {
+pub fn handle_connection(
+  edit connection: listener.Connection,
+  tokens: config.Tokens,
+  malaxers: [Malaxer],
+) {
   // A client is sent only the reply to its latest request, or an error that says nothing of the
   // mill.
   claim before listener.Connection.send(_, sent) {
@@ -39,7 +45,7 @@ pub fn handle_connection(edit connection: listener.Connection, tokens: config.To
   claim never uses Net.write except [listener.Connection.send, listener.Connection.read_line]
 
   // No line is run after one whose sign-in failed, or whose save may have.
-  claim before respond(_, _, _, _) {
+  claim before respond(_, _, _, _, _) {
     respond never failed SignInFailure(_) and respond never failed error.Error(_)
   }
 
@@ -49,7 +55,7 @@ pub fn handle_connection(edit connection: listener.Connection, tokens: config.To
 
     // This fails if the connection drops in the middle of a line, so half a command is never run.
     line = connection.read_line(max_line_size)
-    reply = respond(edit connection, edit role, line, tokens) catch e {
+    reply = respond(edit connection, edit role, line, tokens, malaxers) catch e {
       match e {
         // The client may be speaking another protocol, so its later lines mustn't run as commands.
         BadLine(:unknown_command) => return connection.send("ERR unknown_command\n")
@@ -73,6 +79,7 @@ fn respond(
   edit role: Role,
   line: [u8],
   tokens: config.Tokens,
+  malaxers: [Malaxer],
 ) -> Text {
   // Every sign-in goes to the token check, and its `OK` names the role that it was given.
   claim after protocol.parse returned :sign_in(token) {
@@ -87,7 +94,7 @@ fn respond(
     succeeds
       and last saved_state.Database<Mill>.state returned state
       and result == match state.lots.row(name) {
-        some(lot) => "OK {name} {lot.stage.name} {lot.grower}"
+        some(lot) => "OK {name} {promises.stage_word(lot)} {lot.grower}"
         none => "ERR unknown_lot {name}"
       }
   }
@@ -96,7 +103,7 @@ fn respond(
   claim after protocol.parse returned :list_machines {
     succeeds
       and last saved_state.Database<Mill>.state returned state
-      and result == protocol.machines_reply(state)
+      and result == protocol.machines_reply(state, malaxers)
   }
 
   // A command gets its `OK` only once it has been saved, and otherwise the refusal that it met.
@@ -107,7 +114,7 @@ fn respond(
     }
   }
 
-  match protocol.parse(line) {
+  match protocol.parse(line, malaxers) {
     :sign_in(token) => {
       role = roles.sign_in(connection.socket, token, tokens)
       connection.idle_timeout = signed_in_idle_timeout
@@ -117,7 +124,7 @@ fn respond(
       lot = database.state().lot(name) catch refusal { return protocol.refusal_reply(refusal) }
       protocol.location_reply(name, lot)
     }
-    :list_machines => protocol.machines_reply(database.state())
+    :list_machines => protocol.machines_reply(database.state(), malaxers)
     :command(command) => {
       save(role, command) catch Refusal(refusal) { return protocol.refusal_reply(refusal) }
       protocol.success_reply(command)
