@@ -417,6 +417,36 @@ test "when malaxers race for the decanter, one wins and the other is told which"
   })
 }
 
+// The last build that knew just one malaxer wrote these. A17 is done, B4 is in the malaxer and C9
+// is waiting. The zeros that end state.1 were cut off, to keep it small.
+const old_records = embed "../test/one-malaxer-records/"
+const old_journal_size = 69_632
+
+test "in records from before there were several malaxers, a lot was granted number 1" {
+  with_no_server(() => {
+    for (name, bytes) in old_records {
+      var contents = copy bytes
+      if name == "state.1" { contents.grow_to(old_journal_size, 0) }
+      write_file("records/{name}", contents)
+    }
+
+    restart([tokens_for(role_names + ["malaxer2"])])
+    connect_roles()
+    sign_in("malaxer2", "malaxer2")
+    expect send("grower", "MACHINES") == "OK crusher=- malaxer=B4 malaxer2=- decanter=-"
+    expect send("grower", "WHERE B4") == "OK B4 malaxer Bruno Costa"
+    expect send("malaxer2", "CLEARED A17") == "ERR wrong_malaxer A17 malaxer"
+    expect send("malaxer", "CLEARED A17") == "ERR already_cleared A17 malaxer"
+    expect_wrong_malaxer("B4", "malaxer", "malaxer2")
+
+    bring_to_malaxer("C9", "malaxer2")
+    hand_off("malaxer", "B4", "decanter")
+    power_loss()
+    restart_with(["malaxer2"])
+    expect send("operator", "MACHINES") == "OK crusher=- malaxer=B4 malaxer2=C9 decanter=B4"
+  })
+}
+
 // ## Signing in
 
 test "only the operator registers lots" {

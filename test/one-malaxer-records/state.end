@@ -1,0 +1,2 @@
+
+698115423 2195 17 2 1500
