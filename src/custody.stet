@@ -77,6 +77,13 @@ pub spec fn tracks_every_batch(state: Mill) -> Bool {
   }
 }
 
+// No occupied malaxer is missing from these, which are the ones that `MACHINES` shows.
+pub spec fn lists_every_occupied(state: Mill, malaxers: [Malaxer]) -> Bool {
+  every which: Malaxer {
+    state.occupant(:malaxer(which)) is none or malaxers.has(which)
+  }
+}
+
 // Two growers' olives are never in one machine.
 pub proof fn batches_never_mix(state: Mill, first: LotName, second: LotName) {
   require tracks_every_batch(state)

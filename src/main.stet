@@ -9,7 +9,7 @@ import server/config
 import server/listener
 import server/saved_state
 import ./lots { Malaxer }
-import ./mill { database }
+import ./mill { database, Mill }
 import ./protocol
 import ./records
 import ./roles
@@ -72,11 +72,20 @@ fn main() {
     last cli.read<Options> returned given and is_new_mill == given.new_mill
   }
 
+  // It serves only with malaxers that have been checked against the records.
+  claim before serve(_, _, served) {
+    last saved_state.Database<Mill>.state returned state
+      and last records.check_malaxers(checked, listed) returned _
+      and identical(checked, state)
+      and listed == served
+  }
+
   system.private_file_modes()  // so that this machine's other users can't read what it saves
   options = cli.read<Options>("olive-relay")
   tokens = roles.read_tokens()
   malaxers = roles.list_malaxers(tokens)
   with saved_state.Store = records.open(options.data.path(), options.new_mill) {
+    records.check_malaxers(database.state(), malaxers)
     database.upkeep().run(() => serve(options.listen, tokens, malaxers))
   }
 }

@@ -417,6 +417,39 @@ test "when malaxers race for the decanter, one wins and the other is told which"
   })
 }
 
+test "a start can't leave out a malaxer until its station has cleared it" {
+  with_three_malaxers(() => {
+    bring_to_malaxer("A17", "malaxer2")
+    bring_to_malaxer("B4", "malaxer10")
+
+    // A lot occupies its malaxer even when it's done.
+    if each(true, false) {
+      hand_off("malaxer2", "A17", "decanter")
+      clear("decanter", "A17")
+    }
+
+    before = (send("operator", "MACHINES"), send("operator", "WHERE A17"))
+    kill()
+    kept: List<Str> = each([], ["malaxer10"])
+    since = checkpoint()
+    restart([tokens_for(role_names + kept)])
+    expect since.exit_codes() == [2]
+    expect since.was_logged("A17 still occupies malaxer2")
+    expect since.was_logged("B4 still occupies malaxer10") == kept.is_empty()
+    expect not since.was_logged("listening")
+
+    restart_with(other_malaxers)
+    expect (send("operator", "MACHINES"), send("operator", "WHERE A17")) == before
+    hand_off("malaxer10", "B4", "decanter")
+    clear("malaxer10", "B4")
+    kill()
+    restart_with(["malaxer2"])
+    expect send("operator", "MACHINES") == "OK crusher=- malaxer=- malaxer2=A17 decanter=B4"
+    expect send("crusher", "HANDOFF B4 malaxer10") == "ERR bad_arguments"
+    expect send("crusher", "HANDOFF B4 malaxer") == "ERR wrong_malaxer B4 malaxer10"
+  })
+}
+
 // The last build that knew just one malaxer wrote these. A17 is done, B4 is in the malaxer and C9
 // is waiting. The zeros that end state.1 were cut off, to keep it small.
 const old_records = embed "../test/one-malaxer-records/"

@@ -3,6 +3,8 @@
 import io
 import server/config
 import server/saved_state
+import ./custody
+import ./lots { Malaxer }
 import ./mill { database, Mill }
 
 pub fn open(folder: Path, is_new_mill: Bool) -> saved_state.OpenStore<Mill> {
@@ -24,6 +26,23 @@ pub fn open(folder: Path, is_new_mill: Bool) -> saved_state.OpenStore<Mill> {
   }
 
   database.open_in(folder)
+}
+
+// An occupied malaxer that TOKENS left out would be missing from `MACHINES`, and have no station
+// to confirm its lot.
+pub fn check_malaxers(state: Mill, malaxers: [Malaxer]) {
+  claim succeeds == custody.lists_every_occupied(state, malaxers)
+
+  var message: LogLine = "must name every malaxer that's occupied"
+  var is_complete = true
+  for malaxer in Malaxer.all {
+    if not malaxers.has(malaxer) and state.occupant(:malaxer(malaxer)) is some(name) {
+      message.add(", and lot {name} still occupies {malaxer.name}")
+      is_complete = false
+    }
+  }
+
+  if not is_complete { fail config.invalid("TOKENS", message) }
 }
 
 // The store can't be asked without opening it, so this looks for its journal, which is in one or
