@@ -58,6 +58,14 @@ pub fn occupants_have_entered(before: Mill, after: Mill) -> Bool {
   })
 }
 
+pub fn closed_malaxers_take_nothing(before: Mill, after: Mill) -> Bool {
+  Malaxer.all.all(malaxer => {
+    if not before.is_closed(malaxer) { return true }
+    name = after.occupant(:malaxer(malaxer)) else return true
+    before.occupant(:malaxer(malaxer)) == name
+  })
+}
+
 pub fn occupants_stay_until_gone(before: Mill, after: Mill) -> Bool {
   holds_of_every_machine(machine => {
     name = before.occupant(machine) else return true

@@ -480,6 +480,97 @@ test "in records from before there were several malaxers, a lot was granted numb
   })
 }
 
+// ## Closing a malaxer
+
+fn close_malaxer(malaxer: Str) {
+  expect send("operator", "CLOSE {malaxer}") == "OK closed {malaxer}"
+}
+
+fn open_malaxer(malaxer: Str) {
+  expect send("operator", "OPEN {malaxer}") == "OK opened {malaxer}"
+}
+
+test "only the operator closes and opens, and only this mill's malaxers" {
+  with_three_malaxers(() => {
+    close_malaxer("malaxer10")
+    for verb in ["CLOSE", "OPEN"] {
+      for client in ["grower", "crusher", "malaxer2", "malaxer10"] {
+        for malaxer in other_malaxers {
+          expect send(client, "{verb} {malaxer}") == "ERR not_allowed"
+        }
+      }
+
+      for rest in ["", "crusher", "decanter", "any", "malaxer1", "malaxer3", "malaxer malaxer2"] {
+        for client in ["grower", "operator"] {
+          expect send(client, "{verb} {rest}") == "ERR bad_arguments"
+        }
+      }
+    }
+
+    expect send("grower", "MACHINES")
+      == "OK crusher=- malaxer=- malaxer2=- malaxer10=- decanter=- closed=malaxer10"
+  })
+}
+
+test "closing only stops new lots, and one that's there goes on as usual" {
+  with_server(() => {
+    register(["A", "B"])
+    open_malaxer("malaxer")
+    bring_to_malaxer("A")
+    for _ in 0..2 { close_malaxer("malaxer") }
+    expect send("crusher", "HANDOFF A malaxer") == "ERR already_granted A malaxer"
+    expect send("crusher", "HANDOFF B malaxer") == "ERR too_early B waiting"
+    hand_off("crusher", "B", "crusher")
+    expect send("crusher", "HANDOFF B malaxer") == "ERR occupied malaxer A"
+
+    hand_off("malaxer", "A", "decanter")
+    clear("malaxer", "A")
+    expect send("crusher", "HANDOFF B malaxer") == "ERR closed malaxer"
+    expect send("grower", "MACHINES") == "OK crusher=B malaxer=- decanter=A closed=malaxer"
+
+    open_malaxer("malaxer")
+    hand_off("crusher", "B", "malaxer")
+    expect send("grower", "MACHINES") == "OK crusher=B malaxer=B decanter=A"
+  })
+}
+
+test "a malaxer stays closed through a power cut, and a start that leaves it out" {
+  with_three_malaxers(() => {
+    for malaxer in other_malaxers { close_malaxer(malaxer) }
+    power_loss()
+    restart_with([])
+    hand_off("crusher", "A17", "crusher")
+    expect send("operator", "MACHINES") == "OK crusher=A17 malaxer=- decanter=-"
+    expect send("operator", "OPEN malaxer2") == "ERR bad_arguments"
+
+    send_sigterm()
+    restart_with(other_malaxers)
+    expect send("crusher", "HANDOFF A17 malaxer2") == "ERR closed malaxer2"
+    expect send("operator", "MACHINES")
+      == "OK crusher=A17 malaxer=- malaxer2=- malaxer10=- decanter=- closed=malaxer2,malaxer10"
+  })
+}
+
+test "whatever fails, a closing that races with a handoff is kept, and so is a grant" {
+  with_three_malaxers(() => {
+    hand_off("crusher", "A17", "crusher")
+    requests: List<(Str, Str)> = [
+      ("operator", "CLOSE malaxer2"),
+      ("crusher", "HANDOFF A17 malaxer2"),
+    ]
+    replies = simulate(() => tasks.map(requests, ((client, line)) => send(client, line)))
+
+    interrupt(:power_cut)
+    machines = send("operator", "MACHINES")
+    if replies[0] == "OK closed malaxer2" { expect machines.ends_with(" closed=malaxer2") }
+    if replies[1] == "OK granted A17 malaxer2" { expect machines.contains(" malaxer2=A17 ") }
+    if replies[1] == "ERR closed malaxer2" {
+      expect machines
+        == "OK crusher=A17 malaxer=- malaxer2=- malaxer10=- decanter=- closed=malaxer2"
+    }
+  })
+}
+
 // ## Signing in
 
 test "only the operator registers lots" {

@@ -18,6 +18,9 @@ pub type Mill {
 
   // The occupants of malaxers 2 to 12. Number 1's stays in `malaxer`, where older records have it.
   other_malaxers: Map<Malaxer, LotName> = Map(),
+
+  // The malaxers that are out of service, including any that TOKENS leaves out for now.
+  closed: Set<Malaxer> = Set(),
 }
 
 pub Mill is store.Tables
@@ -50,6 +53,12 @@ pub Mill is saved_state.Stored {
     )
     proved require kept_filling
 
+    kept_closing = tx.keeps_rule(
+      "a closed malaxer takes no lot",
+      custody.closed_malaxers_take_nothing(before, after),
+    )
+    proved require kept_closing
+
     kept_exit = tx.keeps_rule(
       "a machine stays occupied until its lot has moved on",
       custody.occupants_stay_until_gone(before, after),
@@ -71,6 +80,8 @@ pub type Command =
   | register(name: LotName, grower: Grower)
   | hand_off(name: LotName, machine: Machine)
   | confirm_cleared(name: LotName)
+  | close(Malaxer)
+  | open(Malaxer)
 
 pub type Refusal =
   | not_allowed                            // The client's role may not ask for that.
@@ -81,6 +92,7 @@ pub type Refusal =
   | already_granted(name: LotName, machine: Machine)  // The lot is in that machine now.
   | moved_on(name: LotName, lot: Lot)  // The lot has been there, and has gone further since.
   | occupied(machine: Machine, occupant: LotName)
+  | closed(Malaxer)
   | not_handed_off(name: LotName, machine: Machine)   // The lot still has nowhere else to be.
   | already_cleared(name: LotName, machine: Machine)  // The confirmation is late or repeated.
 
@@ -94,6 +106,8 @@ pub fn Mill.occupant(self, machine: Machine) -> LotName? {
     :decanter => @decanter
   }
 }
+
+pub fn Mill.is_closed(self, malaxer: Malaxer) -> Bool { @closed.has(malaxer) }
 
 fn Mill.set_occupant(edit self, machine: Machine, take occupant: LotName?) {
   match machine {
@@ -139,6 +153,20 @@ pub fn Mill.apply(edit self, role: Role, command: Command) {
   // A handoff finds its machine empty and leaves it occupied, so of two in a row, one is refused.
   claim if succeeds and command is :hand_off(name, machine) {
     old @occupant(machine) is none and @occupant(machine) == name
+  }
+
+  // No malaxer takes a lot while it's closed.
+  claim every which: Malaxer {
+    if old @is_closed(which) and @occupant(:malaxer(which)) is some(name) {
+      old @occupant(:malaxer(which)) == name
+    }
+  }
+
+  // Nothing closes or opens a malaxer except the operator's request about that very one.
+  claim every which: Malaxer {
+    if @is_closed(which) != old @is_closed(which) {
+      role is :operator and command == if @is_closed(which) { :close(which) } else { :open(which) }
+    }
   }
 
   // A station that's told `OK granted` or `already_granted` may pour, so that very lot has to be
@@ -189,6 +217,8 @@ pub fn Mill.apply(edit self, role: Role, command: Command) {
     :register(name, grower) => @register(role, name, grower)
     :hand_off(name, machine) => @hand_off(role, name, machine)
     :confirm_cleared(name) => @confirm_cleared(role, name)
+    :close(which) => @set_closed(role, which, true)
+    :open(which) => @set_closed(role, which, false)
   }
 }
 
@@ -207,6 +237,7 @@ fn Mill.hand_off(edit self, role: Role, name: LotName, machine: Machine) {
   if lot.has_reached(machine.stage()) { fail Refusal.moved_on(name, lot) }
   if lot.stage != machine.source() { fail Refusal.too_early(name, lot) }
   if @occupant(machine) is some(occupant) { fail Refusal.occupied(machine, occupant) }
+  if machine is :malaxer(which) and @is_closed(which) { fail Refusal.closed(which) }
 
   @set_occupant(machine, name)
   malaxer = if machine is :malaxer(granted) { granted } else { lot.malaxer }
@@ -236,4 +267,9 @@ fn Mill.confirm_cleared(edit self, role: Role, name: LotName) {
   }
 
   @set_occupant(machine, none)
+}
+
+fn Mill.set_closed(edit self, role: Role, malaxer: Malaxer, is_closed: Bool) {
+  if role is not :operator { fail Refusal.not_allowed }
+  if is_closed { @closed.add(malaxer) } else { @closed.swap_remove(malaxer) }
 }

@@ -7,7 +7,10 @@ fn is_allowed(make_edit: fn(edit Mill)) -> Bool {
   var before = Mill { crusher: "A", malaxer: "A" }
   before.place("A", :malaxer)
   before.place("B", :waiting)
+  is_allowed_in(before, make_edit)
+}
 
+fn is_allowed_in(before: Mill, make_edit: fn(edit Mill)) -> Bool {
   var after = copy before, tx = saved_state.fake_tx("", Moment.epoch())
   make_edit(edit after)
   saved_state.run_rules(before, after, edit tx)
@@ -50,6 +53,16 @@ test "a lot can't enter an occupied machine, or enter one without occupying it" 
   expect not is_allowed(state => state.place("A", :decanter))
   expect not is_allowed(state => state.admit("B", :crusher))
   expect not is_allowed(state => state.place("B", :crusher))
+}
+
+test "a closed malaxer can't take a lot" {
+  var before = Mill { crusher: "A", closed: Set.of([Malaxer.malaxer2]) }
+  before.place("A", :crusher)
+  asked = each(Malaxer.all)
+  expect is_allowed_in(before, state => {
+    state.place("A", :malaxer, asked)
+    state.set_occupant(:malaxer(asked), "A")
+  }) == (asked is not :malaxer2)
 }
 
 test "an empty machine can't be given an occupant that's elsewhere, or doesn't exist" {

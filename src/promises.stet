@@ -52,13 +52,17 @@ pub spec fn is_due(state: Mill, role: Role, name: LotName, machine: Machine) -> 
   }
 }
 
+spec fn can_take(state: Mill, machine: Machine) -> Bool {
+  state.occupant(machine) is none and not (machine is :malaxer(which) and state.is_closed(which))
+}
+
 // Whether a request should be accepted. A station can confirm just the lot that occupies its
 // machine, once that lot has been handed on. The decanter has no machine to hand a lot to.
 pub spec fn is_proper(state: Mill, role: Role, command: Command) -> Bool {
   match command {
     :register(name, _) => role is :operator and state.lots.row(name) is none
-    :hand_off(name, machine) =>
-      is_due(state, role, name, machine) and state.occupant(machine) is none
+    :close(_) | :open(_) => role is :operator
+    :hand_off(name, machine) => is_due(state, role, name, machine) and can_take(state, machine)
     :confirm_cleared(name) => role is :station(machine)
       and state.occupant(machine) == name
       and match machine {
@@ -74,6 +78,8 @@ pub spec fn is_proper(state: Mill, role: Role, command: Command) -> Bool {
 pub spec fn is_carried_out(state: Mill, role: Role, command: Command) -> Bool {
   match command {
     :register(name, grower) => state.lots.row(name) == Lot { grower, stage: :waiting }
+    :close(which) => state.is_closed(which)
+    :open(which) => not state.is_closed(which)
     :hand_off(name, machine) =>
       state.occupant(machine) == name and is_in_machine(state, name, machine)
     :confirm_cleared(name) => role is :station(machine)
@@ -102,7 +108,7 @@ pub spec fn was_cleared(state: Mill, name: LotName, machine: Machine) -> Bool {
 // README.md's column "Who may send it".
 spec fn may_send(role: Role, command: Command) -> Bool {
   match command {
-    :register(_, _) => role is :operator
+    :register(_, _) | :close(_) | :open(_) => role is :operator
     :hand_off(_, :crusher | :malaxer(_)) => role is :station(:crusher)
     :hand_off(_, :decanter) => role is :station(:malaxer(_))
     :confirm_cleared(_) => role is :station(_)
@@ -147,6 +153,11 @@ pub spec fn is_true_refusal(state: Mill, role: Role, command: Command, refusal: 
       and asked == machine
       and is_due(state, role, name, machine)
       and state.occupant(machine) == occupant
+    :closed(which) => command is :hand_off(name, asked)
+      and asked == :malaxer(which)
+      and is_due(state, role, name, asked)
+      and state.occupant(asked) is none
+      and state.is_closed(which)
     :not_handed_off(name, machine) => is_confirmation(role, command, name, machine)
       and state.occupant(machine) == name
       and machine is not :decanter
@@ -177,7 +188,7 @@ pub spec fn is_confirmation(role: Role, command: Command, name: LotName, machine
 // Whether the request is about this lot, which has to go further first.
 spec fn is_early(state: Mill, role: Role, command: Command, name: LotName) -> Bool {
   match command {
-    :register(_, _) | :hand_off(_, :crusher) => false
+    :register(_, _) | :close(_) | :open(_) | :hand_off(_, :crusher) => false
     :hand_off(asked, :malaxer(_)) => asked == name and not was_granted(state, name, :crusher)
     :hand_off(asked, :decanter) => asked == name and malaxer_of(state, name) is none
     :confirm_cleared(asked) =>

@@ -27,7 +27,10 @@ pub fn parse(line: [u8], malaxers: [Malaxer]) -> Request {
     ["HANDOFF", name, machine] =>
       :command(:hand_off(parse_lot_name(name), parse_machine(machine, malaxers)))
     ["CLEARED", name] => :command(:confirm_cleared(parse_lot_name(name)))
-    ["WHERE" | "MACHINES" | "REGISTER" | "HANDOFF" | "CLEARED", ..] => fail BadLine.bad_arguments
+    ["CLOSE", machine] => :command(:close(parse_malaxer(machine, malaxers)))
+    ["OPEN", machine] => :command(:open(parse_malaxer(machine, malaxers)))
+    ["WHERE" | "MACHINES" | "REGISTER" | "HANDOFF" | "CLEARED" | "CLOSE" | "OPEN", ..] =>
+      fail BadLine.bad_arguments
     else => fail BadLine.unknown_command
   }
 }
@@ -44,6 +47,8 @@ spec fn is_worded_as(request: Request, line: Str) -> Bool {
       words.size == 3 and words[0] == "HANDOFF" and words[1] == name and words[2] == machine.name()
     :command(:confirm_cleared(name)) =>
       words.size == 2 and words[0] == "CLEARED" and words[1] == name
+    :command(:close(which)) => words.size == 2 and words[0] == "CLOSE" and words[1] == which.name
+    :command(:open(which)) => words.size == 2 and words[0] == "OPEN" and words[1] == which.name
   }
 }
 
@@ -53,6 +58,11 @@ fn parse_machine(word: Str, malaxers: [Malaxer]) -> Machine {
   machine = lots.machine_named(word) else fail BadLine.bad_arguments
   if machine is :malaxer(which) and not malaxers.has(which) { fail BadLine.bad_arguments }
   machine
+}
+
+fn parse_malaxer(word: Str, malaxers: [Malaxer]) -> Malaxer {
+  :malaxer(which) = parse_machine(word, malaxers) else fail BadLine.bad_arguments
+  which
 }
 
 fn parse_grower(words: [Str]) -> Grower {
@@ -68,12 +78,22 @@ pub fn machines_reply(state: Mill, malaxers: [Malaxer]) -> Text {
   // Each machine is shown with its own occupant, or with a dash, which isn't any lot's name.
   spec crusher = state.occupant(:crusher) else "-"
   spec decanter = state.occupant(:decanter) else "-"
-  claim result == "OK crusher={crusher}{malaxer_entries(state, malaxers)} decanter={decanter}"
+  claim result
+    == "OK crusher={crusher}{malaxer_entries(state, malaxers)} decanter={decanter}{closed_entry(state, malaxers)}"
 
   var reply: Text = "OK"
   add_machine(edit reply, state, :crusher)
   for malaxer in malaxers { add_machine(edit reply, state, :malaxer(malaxer)) }
   add_machine(edit reply, state, :decanter)
+
+  var separator = " closed="
+  for malaxer in malaxers {
+    if state.is_closed(malaxer) {
+      reply.add("{separator}{malaxer.name}")
+      separator = ","
+    }
+  }
+
   reply
 }
 
@@ -88,11 +108,21 @@ spec fn malaxer_entries(state: Mill, malaxers: [Malaxer]) -> Text {
   "{malaxer_entries(state, malaxers[..malaxers.size - 1])} {last.name}={occupant}"
 }
 
+// This is empty if none of them is closed.
+spec fn closed_entry(state: Mill, malaxers: [Malaxer]) -> Text {
+  last = malaxers.last() else return ""
+  earlier = closed_entry(state, malaxers[..malaxers.size - 1])
+  if not state.is_closed(last) { return earlier }
+  if earlier == "" { " closed={last.name}" } else { "{earlier},{last.name}" }
+}
+
 pub fn success_reply(command: Command) -> Text {
   match command {
     :register(name, _) => "OK registered {name}"
     :hand_off(name, machine) => "OK granted {name} {machine.name()}"
     :confirm_cleared(name) => "OK cleared {name}"
+    :close(which) => "OK closed {which.name}"
+    :open(which) => "OK opened {which.name}"
   }
 }
 
@@ -122,6 +152,7 @@ pub fn refusal_reply(refusal: Refusal) -> Text {
     :already_granted(name, machine) => "ERR already_granted {name} {machine.name()}"
     :moved_on(name, lot) => "ERR moved_on {name} {lot.stage_name()}"
     :occupied(machine, occupant) => "ERR occupied {machine.name()} {occupant}"
+    :closed(which) => "ERR closed {which.name}"
     :not_handed_off(name, machine) => "ERR not_handed_off {name} {machine.name()}"
     :already_cleared(name, machine) => "ERR already_cleared {name} {machine.name()}"
   }
