@@ -17,12 +17,12 @@ import ./talk
 
 // Only a command that a client sent can change the mill, so a dropped connection or a timeout
 // can't.
-claim before talk.save(_, command) inside talk.respond {
+claim before talk.save(_, command, _) inside talk.respond {
   last protocol.parse returned :command(parsed) and parsed == command
 }
 
 // A command is run with the role of its own connection's latest sign-in, or else as a visitor's.
-claim before talk.save(role, _) inside talk.handle_connection {
+claim before talk.save(role, _, _) inside talk.handle_connection {
   if roles.sign_in called { last roles.sign_in returned role } else { role is :visitor }
 }
 

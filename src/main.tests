@@ -571,6 +571,161 @@ test "whatever fails, a closing that races with a handoff is kept, and so is a g
   })
 }
 
+// ## Letting the server choose
+
+test "any takes the lowest-numbered malaxer that's open and empty, and says where a lot went" {
+  with_three_malaxers(() => {
+    expect send("malaxer", "HANDOFF Z any") == "ERR not_allowed"
+    expect send("crusher", "HANDOFF Z any") == "ERR unknown_lot Z"
+    close_malaxer("malaxer")
+    for (name, malaxer) in [("A17", "malaxer2"), ("B4", "malaxer10")] {
+      hand_off("crusher", name, "crusher")
+      expect send("crusher", "HANDOFF {name} any") == "OK granted {name} {malaxer}"
+      clear("crusher", name)
+    }
+
+    open_malaxer("malaxer")
+    expect send("crusher", "HANDOFF B4 any") == "ERR already_granted B4 malaxer10"
+
+    // The lot's own stage comes before there being nowhere to go.
+    for malaxer in ["malaxer", "malaxer2", "malaxer10"] { close_malaxer(malaxer) }
+    expect send("crusher", "HANDOFF C9 any") == "ERR too_early C9 waiting"
+    expect send("crusher", "HANDOFF B4 any") == "ERR already_granted B4 malaxer10"
+    hand_off("malaxer10", "B4", "decanter")
+    expect send("crusher", "HANDOFF B4 any") == "ERR moved_on B4 decanter"
+  })
+}
+
+test "whatever fails, a lot whose requests race goes into one malaxer, and all are told that one" {
+  with_three_malaxers(() => {
+    hand_off("crusher", "A17", "crusher")
+    words: List<Str> = ["any", "malaxer2", "malaxer10"]
+    for word in words { sign_in("terminal-{word}", "crusher") }
+    replies =
+      simulate(() => tasks.map(words, word => send("terminal-{word}", "HANDOFF A17 {word}")))
+
+    interrupt(:power_cut)
+    retry = send("crusher", "HANDOFF A17 any")
+    machines = send("operator", "MACHINES")
+    [malaxer] = ["malaxer", "malaxer2", "malaxer10"].filter(it => machines.contains(" {it}=A17 "))
+      else panic("exactly one malaxer should have the lot")
+    expect (replies + [retry]).count(reply => reply.starts_with("OK")) <= 1
+    expect retry.ends_with("granted A17 {malaxer}")
+    for reply in replies {
+      if reply.contains("A17") { expect reply.ends_with(" A17 {malaxer}") }
+    }
+  })
+}
+
+// The ticket's cases 1 to 6, each of which goes on from the one before.
+test "a day at a mill with three malaxers" {
+  with_three_malaxers(() => {
+    choose_malaxers()
+    fill_and_close_malaxers()
+    share_the_decanter()
+    leave_out_a_malaxer()
+    reopen_and_race()
+  })
+}
+
+fn expect_replies(client: Str, exchanges: [(Str, Str)]) {
+  for (line, reply) in exchanges { expect send(client, line) == reply }
+}
+
+fn choose_malaxers() {
+  expect_replies("crusher", [
+    ("MACHINES", "OK crusher=- malaxer=- malaxer2=- malaxer10=- decanter=-"),
+    ("HANDOFF A17 any", "ERR too_early A17 waiting"),
+    ("HANDOFF A17 crusher", "OK granted A17 crusher"),
+    ("HANDOFF A17 malaxer3", "ERR bad_arguments"),
+    ("HANDOFF A17 malaxer1", "ERR bad_arguments"),
+    ("HANDOFF A17 malaxer2", "OK granted A17 malaxer2"),
+    ("HANDOFF A17 any", "ERR already_granted A17 malaxer2"),
+    ("HANDOFF A17 malaxer", "ERR wrong_malaxer A17 malaxer2"),
+    ("HANDOFF A17 crusher", "ERR moved_on A17 malaxer2"),
+    ("WHERE A17", "OK A17 malaxer2 Ana Ruiz"),
+    ("CLEARED A17", "OK cleared A17"),
+    ("HANDOFF B4 crusher", "OK granted B4 crusher"),
+  ])
+
+  for _ in 0..2 { close_malaxer("malaxer") }
+  for word in ["decanter", "any"] {
+    expect send("operator", "CLOSE {word}") == "ERR bad_arguments"
+  }
+
+  expect_replies("crusher", [
+    ("OPEN malaxer", "ERR not_allowed"),
+    ("HANDOFF B4 malaxer", "ERR closed malaxer"),
+    ("HANDOFF B4 malaxer2", "ERR occupied malaxer2 A17"),
+    ("HANDOFF B4 any", "OK granted B4 malaxer10"),
+  ])
+}
+
+fn fill_and_close_malaxers() {
+  clear("crusher", "B4")
+  hand_off("crusher", "C9", "crusher")
+  expect send("crusher", "HANDOFF C9 any") == "ERR occupied malaxer2 A17"
+  close_malaxer("malaxer2")
+  expect send("crusher", "HANDOFF C9 any") == "ERR occupied malaxer10 B4"
+  expect send("crusher", "HANDOFF C9 malaxer2") == "ERR occupied malaxer2 A17"
+  close_malaxer("malaxer10")
+  expect send("crusher", "HANDOFF C9 any") == "ERR closed any"
+
+  kill()
+  restart_with(other_malaxers)
+  expect send("crusher", "MACHINES")
+    == "OK crusher=C9 malaxer=- malaxer2=A17 malaxer10=B4 decanter=- closed=malaxer,malaxer2,malaxer10"
+}
+
+fn share_the_decanter() {
+  expect_wrong_malaxer("A17", "malaxer2", "malaxer10")
+  expect send("malaxer10", "CLEARED C9") == "ERR too_early C9 crusher"
+  expect send("malaxer2", "CLEARED A17") == "ERR not_handed_off A17 malaxer2"
+  hand_off("malaxer2", "A17", "decanter")
+  expect send("malaxer10", "HANDOFF A17 decanter") == "ERR wrong_malaxer A17 malaxer2"
+  expect send("malaxer10", "HANDOFF B4 decanter") == "ERR occupied decanter A17"
+  expect send("decanter", "CLEARED B4") == "ERR too_early B4 malaxer10"
+}
+
+fn leave_out_a_malaxer() {
+  send_sigterm()
+  since = checkpoint()
+  restart([tokens_for(role_names + ["malaxer10"])])
+  expect since.exit_codes() == [2]
+  expect since.was_logged("malaxer2") and since.was_logged("A17")
+
+  restart_with(other_malaxers)
+  clear("malaxer2", "A17")
+  expect send("malaxer2", "CLEARED A17") == "ERR already_cleared A17 malaxer2"
+
+  send_sigterm()
+  restart_with(["malaxer10"])
+  expect send("crusher", "MACHINES")
+    == "OK crusher=C9 malaxer=- malaxer10=B4 decanter=A17 closed=malaxer,malaxer10"
+  expect send("crusher", "HANDOFF A17 any") == "ERR moved_on A17 decanter"
+  expect send("malaxer", "CLEARED A17") == "ERR wrong_malaxer A17 malaxer2"
+}
+
+fn reopen_and_race() {
+  send_sigterm()
+  restart_with(other_malaxers)
+  open_malaxer("malaxer")
+  expect send("operator", "MACHINES").ends_with(" closed=malaxer2,malaxer10")
+  for malaxer in other_malaxers { open_malaxer(malaxer) }
+
+  sign_in("retry", "crusher")
+  requests: List<(Str, Str)> = [("crusher", "HANDOFF C9 malaxer"), ("retry", "HANDOFF C9 malaxer2")]
+  replies = simulate(only: [], () => tasks.map(requests, ((client, line)) => send(client, line)))
+  machines = send("operator", "MACHINES")
+  if replies[0] == "OK granted C9 malaxer" {
+    expect replies[1] == "ERR wrong_malaxer C9 malaxer"
+    expect machines == "OK crusher=C9 malaxer=C9 malaxer2=- malaxer10=B4 decanter=A17"
+  } else {
+    expect replies == ["ERR wrong_malaxer C9 malaxer2", "OK granted C9 malaxer2"]
+    expect machines == "OK crusher=C9 malaxer=- malaxer2=C9 malaxer10=B4 decanter=A17"
+  }
+}
+
 // ## Signing in
 
 test "only the operator registers lots" {

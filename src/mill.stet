@@ -79,9 +79,18 @@ pub const database = saved_state.Database<Mill>.new()
 pub type Command =
   | register(name: LotName, grower: Grower)
   | hand_off(name: LotName, machine: Machine)
+  | hand_off_to_any(name: LotName)  // The server chooses a malaxer.
   | confirm_cleared(name: LotName)
   | close(Malaxer)
   | open(Malaxer)
+
+// What an accepted command did.
+pub type Outcome =
+  | registered(name: LotName)
+  | granted(name: LotName, machine: Machine)
+  | cleared(name: LotName)
+  | closed(Malaxer)
+  | opened(Malaxer)
 
 pub type Refusal =
   | not_allowed                            // The client's role may not ask for that.
@@ -93,6 +102,7 @@ pub type Refusal =
   | moved_on(name: LotName, lot: Lot)  // The lot has been there, and has gone further since.
   | occupied(machine: Machine, occupant: LotName)
   | closed(Malaxer)
+  | all_closed
   | not_handed_off(name: LotName, machine: Machine)   // The lot still has nowhere else to be.
   | already_cleared(name: LotName, machine: Machine)  // The confirmation is late or repeated.
 
@@ -123,8 +133,8 @@ fn Mill.set_occupant(edit self, machine: Machine, take occupant: LotName?) {
 
 // ## Commands
 
-// This is the only way for another module to change the mill.
-pub fn Mill.apply(edit self, role: Role, command: Command) {
+// This is the only way for another module to change the mill. `malaxers` are the ones that it has.
+pub fn Mill.apply(edit self, role: Role, command: Command, malaxers: [Malaxer]) -> Outcome {
   // Nothing frees a machine, or changes its occupant, except its own station's confirmation about
   // that very lot.
   claim every machine: Machine {
@@ -136,7 +146,7 @@ pub fn Mill.apply(edit self, role: Role, command: Command) {
   // Nothing fills a machine except a handoff of that very lot to it.
   claim every machine: Machine {
     if @occupant(machine) is some(name) and old @occupant(machine) != name {
-      command == :hand_off(name, machine)
+      promises.asks_for(command, name, machine)
     }
   }
 
@@ -151,8 +161,13 @@ pub fn Mill.apply(edit self, role: Role, command: Command) {
   }
 
   // A handoff finds its machine empty and leaves it occupied, so of two in a row, one is refused.
-  claim if succeeds and command is :hand_off(name, machine) {
+  claim if succeeds and result is :granted(name, machine) {
     old @occupant(machine) is none and @occupant(machine) == name
+  }
+
+  // The server chooses the lowest-numbered of the mill's malaxers that's open and empty.
+  claim if succeeds and command is :hand_off_to_any(_) {
+    result is :granted(_, :malaxer(chosen)) and promises.is_first_free(old self, malaxers, chosen)
   }
 
   // No malaxer takes a lot while it's closed.
@@ -171,10 +186,12 @@ pub fn Mill.apply(edit self, role: Role, command: Command) {
 
   // A station that's told `OK granted` or `already_granted` may pour, so that very lot has to be
   // in that machine. Every saved mill tracks its batches, by `Mill.rules`.
-  claim if custody.tracks_every_batch(old self) and command is :hand_off(name, machine) {
-    if succeeds or fails Refusal.already_granted(_, _) {
-      promises.is_in_machine(self, name, machine) and @occupant(machine) == name
-    }
+  claim if succeeds and result is :granted(name, machine) {
+    promises.is_in_machine(self, name, machine) and @occupant(machine) == name
+  }
+
+  claim if custody.tracks_every_batch(old self) and fails Refusal.already_granted(name, machine) {
+    promises.is_in_machine(self, name, machine) and @occupant(machine) == name
   }
 
   // No lot appears unless the operator registers it.
@@ -185,8 +202,8 @@ pub fn Mill.apply(edit self, role: Role, command: Command) {
   }
 
   // Every proper request is accepted and carried out, and no other is.
-  claim succeeds == promises.is_proper(old self, role, command)
-  claim if succeeds { promises.is_carried_out(self, role, command) }
+  claim succeeds == promises.is_proper(old self, role, command, malaxers)
+  claim if succeeds { promises.is_carried_out(self, role, command, result) }
 
   // A lot that's next for an occupied machine is told which lot is in the way.
   claim if command is :hand_off(name, machine) and promises.is_due(old self, role, name, machine) {
@@ -194,14 +211,16 @@ pub fn Mill.apply(edit self, role: Role, command: Command) {
   }
 
   // A refusal is given only when it's true. A station that has lost a reply acts on it.
-  claim if fails Refusal(refusal) { promises.is_true_refusal(old self, role, command, refusal) }
+  claim if fails Refusal(refusal) {
+    promises.is_true_refusal(old self, role, command, malaxers, refusal)
+  }
 
   // `already_granted`, `moved_on` and `already_cleared` report that a request was accepted, which
   // is true from the moment that it is, and never before.
   claim every name: LotName, machine: Machine {
     promises.was_granted(self, name, machine)
       == (promises.was_granted(old self, name, machine)
-        or (succeeds and command == :hand_off(name, machine)))
+        or (succeeds and result == :granted(name, machine)))
   }
 
   claim every name: LotName, machine: Machine {
@@ -216,19 +235,21 @@ pub fn Mill.apply(edit self, role: Role, command: Command) {
   match command {
     :register(name, grower) => @register(role, name, grower)
     :hand_off(name, machine) => @hand_off(role, name, machine)
+    :hand_off_to_any(name) => @hand_off(role, name, :malaxer(@choose_malaxer(role, name, malaxers)))
     :confirm_cleared(name) => @confirm_cleared(role, name)
-    :close(which) => @set_closed(role, which, true)
-    :open(which) => @set_closed(role, which, false)
+    :close(which) => @close(role, which)
+    :open(which) => @open(role, which)
   }
 }
 
-fn Mill.register(edit self, role: Role, name: LotName, grower: Grower) {
+fn Mill.register(edit self, role: Role, name: LotName, grower: Grower) -> Outcome {
   if role is not :operator { fail Refusal.not_allowed }
   if @lots.get(name) is some(lot) { fail Refusal.exists(name, lot.grower) }
   @lots.insert(name, Lot { grower, stage: :waiting })
+  :registered(name)
 }
 
-fn Mill.hand_off(edit self, role: Role, name: LotName, machine: Machine) {
+fn Mill.hand_off(edit self, role: Role, name: LotName, machine: Machine) -> Outcome {
   if not roles.may_request(role, machine) { fail Refusal.not_allowed }
   lot = @lot(name)
   check_malaxer(name, lot, machine)
@@ -242,7 +263,23 @@ fn Mill.hand_off(edit self, role: Role, name: LotName, machine: Machine) {
   @set_occupant(machine, name)
   malaxer = if machine is :malaxer(granted) { granted } else { lot.malaxer }
   @lots.put(name, Lot { ..lot, stage: machine.stage(), malaxer })
+  :granted(name, machine)
 }
+
+// Returns the malaxer that `any` stands for. That's the lot's own if it has one, so a repeat can't
+// be granted a second. If every open one is occupied, it's the one that the refusal should name.
+fn Mill.choose_malaxer(self, role: Role, name: LotName, malaxers: [Malaxer]) -> Malaxer {
+  if role is not :station(:crusher) { fail Refusal.not_allowed }
+  lot = @lot(name)
+  if lot.granted_malaxer() is some(granted) { return granted }
+  if lot.stage is :waiting { fail Refusal.too_early(name, lot) }
+
+  open = malaxers.filter(malaxer => not @is_closed(malaxer))
+  empty = open.filter(malaxer => @occupant(:malaxer(malaxer)) is none)
+  lowest_numbered(empty) else lowest_numbered(open) else fail Refusal.all_closed
+}
+
+fn lowest_numbered(malaxers: [Malaxer]) -> Malaxer? { malaxers.min_by(malaxer => Int(malaxer)) }
 
 // Once a lot has been granted a malaxer, no other has anything to do with it.
 fn check_malaxer(name: LotName, lot: Lot, machine: Machine) {
@@ -253,7 +290,7 @@ fn check_malaxer(name: LotName, lot: Lot, machine: Machine) {
 
 // A station confirms that a lot has cleared out of its own machine. The decanter has no machine to
 // hand a lot to, so its confirmation finishes the lot.
-fn Mill.confirm_cleared(edit self, role: Role, name: LotName) {
+fn Mill.confirm_cleared(edit self, role: Role, name: LotName) -> Outcome {
   :station(machine) = role else fail Refusal.not_allowed
   lot = @lot(name)
   check_malaxer(name, lot, machine)
@@ -267,9 +304,17 @@ fn Mill.confirm_cleared(edit self, role: Role, name: LotName) {
   }
 
   @set_occupant(machine, none)
+  :cleared(name)
 }
 
-fn Mill.set_closed(edit self, role: Role, malaxer: Malaxer, is_closed: Bool) {
+fn Mill.close(edit self, role: Role, malaxer: Malaxer) -> Outcome {
   if role is not :operator { fail Refusal.not_allowed }
-  if is_closed { @closed.add(malaxer) } else { @closed.swap_remove(malaxer) }
+  @closed.add(malaxer)
+  :closed(malaxer)
+}
+
+fn Mill.open(edit self, role: Role, malaxer: Malaxer) -> Outcome {
+  if role is not :operator { fail Refusal.not_allowed }
+  @closed.swap_remove(malaxer)
+  :opened(malaxer)
 }

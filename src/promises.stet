@@ -1,15 +1,21 @@
 // What the claims on `Mill.apply` promise to growers and stations. This is written from NOTES.md
 // and README.md, and uses none of the commands' tables or helpers, so that it can't share a slip.
 import ./lots { Lot, LotName, Machine, Malaxer, Stage }
-import ./mill { Command, Mill, Refusal }
+import ./mill { Command, Mill, Outcome, Refusal }
 import ./roles { Role }
+
+// Whether this is a handoff of that lot which that machine would satisfy.
+pub spec fn asks_for(command: Command, name: LotName, machine: Machine) -> Bool {
+  command == :hand_off(name, machine)
+    or (command == :hand_off_to_any(name) and machine is :malaxer(_))
+}
 
 // Whether this is the one request that takes the lot from how it `was` to how it is `now`.
 pub spec fn asks_to_move(role: Role, command: Command, name: LotName, was: Lot, now: Lot) -> Bool {
   match (was.stage, now.stage) {
     (:waiting, :crusher) => role is :station(:crusher) and command == :hand_off(name, :crusher)
     (:crusher, :malaxer) =>
-      role is :station(:crusher) and command == :hand_off(name, :malaxer(now.malaxer))
+      role is :station(:crusher) and asks_for(command, name, :malaxer(now.malaxer))
     (:malaxer, :decanter) =>
       role == :station(:malaxer(was.malaxer)) and command == :hand_off(name, :decanter)
     (:decanter, :done) => role is :station(:decanter) and command == :confirm_cleared(name)
@@ -56,13 +62,29 @@ spec fn can_take(state: Mill, machine: Machine) -> Bool {
   state.occupant(machine) is none and not (machine is :malaxer(which) and state.is_closed(which))
 }
 
+pub spec fn is_first_free(state: Mill, malaxers: [Malaxer], chosen: Malaxer) -> Bool {
+  malaxers.has(chosen) and can_take(state, :malaxer(chosen)) and every other in malaxers {
+    Int(other) >= Int(chosen) or not can_take(state, :malaxer(other))
+  }
+}
+
+// Whether none of them can take a lot, and this is the lowest-numbered that's open.
+spec fn is_first_in_the_way(state: Mill, malaxers: [Malaxer], named: Malaxer) -> Bool {
+  malaxers.has(named) and not state.is_closed(named) and every other in malaxers {
+    not can_take(state, :malaxer(other)) and (Int(other) >= Int(named) or state.is_closed(other))
+  }
+}
+
 // Whether a request should be accepted. A station can confirm just the lot that occupies its
 // machine, once that lot has been handed on. The decanter has no machine to hand a lot to.
-pub spec fn is_proper(state: Mill, role: Role, command: Command) -> Bool {
+pub spec fn is_proper(state: Mill, role: Role, command: Command, malaxers: [Malaxer]) -> Bool {
   match command {
     :register(name, _) => role is :operator and state.lots.row(name) is none
     :close(_) | :open(_) => role is :operator
     :hand_off(name, machine) => is_due(state, role, name, machine) and can_take(state, machine)
+    :hand_off_to_any(name) => stage_of(state, name) is some(:crusher)
+      and role is :station(:crusher)
+      and any which in malaxers { can_take(state, :malaxer(which)) }
     :confirm_cleared(name) => role is :station(machine)
       and state.occupant(machine) == name
       and match machine {
@@ -74,15 +96,19 @@ pub spec fn is_proper(state: Mill, role: Role, command: Command) -> Bool {
   }
 }
 
-// Whether the mill is as the `OK` to this request says.
-pub spec fn is_carried_out(state: Mill, role: Role, command: Command) -> Bool {
-  match command {
-    :register(name, grower) => state.lots.row(name) == Lot { grower, stage: :waiting }
-    :close(which) => state.is_closed(which)
-    :open(which) => not state.is_closed(which)
-    :hand_off(name, machine) =>
-      state.occupant(machine) == name and is_in_machine(state, name, machine)
-    :confirm_cleared(name) => role is :station(machine)
+// Whether the `OK` is about this very request, and the mill is as it says.
+pub spec fn is_carried_out(state: Mill, role: Role, command: Command, outcome: Outcome) -> Bool {
+  match outcome {
+    :registered(name) => command is :register(asked, grower)
+      and asked == name
+      and state.lots.row(name) == Lot { grower, stage: :waiting }
+    :closed(which) => command == :close(which) and state.is_closed(which)
+    :opened(which) => command == :open(which) and not state.is_closed(which)
+    :granted(name, machine) => asks_for(command, name, machine)
+      and state.occupant(machine) == name
+      and is_in_machine(state, name, machine)
+    :cleared(name) => command == :confirm_cleared(name)
+      and role is :station(machine)
       and state.occupant(machine) is none
       and (machine is not :decanter or stage_of(state, name) is some(:done))
   }
@@ -109,7 +135,7 @@ pub spec fn was_cleared(state: Mill, name: LotName, machine: Machine) -> Bool {
 spec fn may_send(role: Role, command: Command) -> Bool {
   match command {
     :register(_, _) | :close(_) | :open(_) => role is :operator
-    :hand_off(_, :crusher | :malaxer(_)) => role is :station(:crusher)
+    :hand_off(_, :crusher | :malaxer(_)) | :hand_off_to_any(_) => role is :station(:crusher)
     :hand_off(_, :decanter) => role is :station(:malaxer(_))
     :confirm_cleared(_) => role is :station(_)
   }
@@ -126,7 +152,13 @@ spec fn lot_and_malaxer(role: Role, command: Command) -> (LotName, Malaxer)? {
 }
 
 // Whether the refusal is about this very request, and what it says of the mill is true.
-pub spec fn is_true_refusal(state: Mill, role: Role, command: Command, refusal: Refusal) -> Bool {
+pub spec fn is_true_refusal(
+  state: Mill,
+  role: Role,
+  command: Command,
+  malaxers: [Malaxer],
+  refusal: Refusal,
+) -> Bool {
   if not may_send(role, command) { return refusal is :not_allowed }
   if lot_and_malaxer(role, command) is some((name, which))
       and malaxer_of(state, name) is some(granted)
@@ -138,21 +170,25 @@ pub spec fn is_true_refusal(state: Mill, role: Role, command: Command, refusal: 
     :not_allowed | :wrong_malaxer(_, _) => false
     :exists(name, grower) =>
       command is :register(asked, _) and asked == name and state.lots.row(name)?.grower == grower
-    :unknown_lot(name) => (command is :hand_off(asked, _) | :confirm_cleared(asked))
+    :unknown_lot(name) => (command is :hand_off(asked, _)
+        | :hand_off_to_any(asked)
+        | :confirm_cleared(asked))
       and asked == name
       and state.lots.row(name) is none
     :too_early(name, lot) => state.lots.row(name) == lot and is_early(state, role, command, name)
     :already_granted(name, machine) =>
-      command == :hand_off(name, machine) and is_in_machine(state, name, machine)
-    :moved_on(name, lot) => command is :hand_off(asked, machine)
-      and asked == name
-      and was_granted(state, name, machine)
-      and not is_in_machine(state, name, machine)
-      and state.lots.row(name) == lot
-    :occupied(machine, occupant) => command is :hand_off(name, asked)
-      and asked == machine
-      and is_due(state, role, name, machine)
-      and state.occupant(machine) == occupant
+      asks_for(command, name, machine) and is_in_machine(state, name, machine)
+    :moved_on(name, lot) => state.lots.row(name) == lot and is_late(state, command, name)
+    :occupied(machine, occupant) => state.occupant(machine) == occupant and match command {
+      :hand_off(name, asked) => asked == machine and is_due(state, role, name, machine)
+      :hand_off_to_any(name) => machine is :malaxer(which)
+        and is_due(state, role, name, machine)
+        and is_first_in_the_way(state, malaxers, which)
+      else => false
+    }
+    :all_closed => command is :hand_off_to_any(name)
+      and stage_of(state, name) is some(:crusher)
+      and every which in malaxers { state.is_closed(which) }
     :closed(which) => command is :hand_off(name, asked)
       and asked == :malaxer(which)
       and is_due(state, role, name, asked)
@@ -172,11 +208,12 @@ pub proof fn only_one_refusal_is_true(
   state: Mill,
   role: Role,
   command: Command,
+  malaxers: [Malaxer],
   first: Refusal,
   second: Refusal,
 ) {
-  require is_true_refusal(state, role, command, first),
-    is_true_refusal(state, role, command, second)
+  require is_true_refusal(state, role, command, malaxers, first),
+    is_true_refusal(state, role, command, malaxers, second)
 
   claim first == second
 }
@@ -185,11 +222,23 @@ pub spec fn is_confirmation(role: Role, command: Command, name: LotName, machine
   role == :station(machine) and command == :confirm_cleared(name)
 }
 
+// Whether the request is a handoff of this lot, which has been there and has gone further.
+spec fn is_late(state: Mill, command: Command, name: LotName) -> Bool {
+  match command {
+    :hand_off(asked, machine) => asked == name
+      and was_granted(state, name, machine)
+      and not is_in_machine(state, name, machine)
+    :hand_off_to_any(asked) => asked == name and was_granted(state, name, :decanter)
+    else => false
+  }
+}
+
 // Whether the request is about this lot, which has to go further first.
 spec fn is_early(state: Mill, role: Role, command: Command, name: LotName) -> Bool {
   match command {
     :register(_, _) | :close(_) | :open(_) | :hand_off(_, :crusher) => false
-    :hand_off(asked, :malaxer(_)) => asked == name and not was_granted(state, name, :crusher)
+    :hand_off(asked, :malaxer(_)) | :hand_off_to_any(asked) =>
+      asked == name and not was_granted(state, name, :crusher)
     :hand_off(asked, :decanter) => asked == name and malaxer_of(state, name) is none
     :confirm_cleared(asked) =>
       asked == name and role is :station(machine) and not was_granted(state, name, machine)

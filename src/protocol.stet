@@ -1,6 +1,6 @@
 // The wording of requests and replies, which README.md lists.
 import ./lots { Grower, Lot, LotName, Machine, Malaxer }
-import ./mill { Command, Mill, Refusal }
+import ./mill { Command, Mill, Outcome, Refusal }
 import ./promises
 
 pub type Request = sign_in(token: Text) | locate(name: LotName) | list_machines | command(Command)
@@ -24,6 +24,7 @@ pub fn parse(line: [u8], malaxers: [Malaxer]) -> Request {
     ["WHERE", name] => :locate(parse_lot_name(name))
     ["MACHINES"] => :list_machines
     ["REGISTER", name, _, ..] => :command(:register(parse_lot_name(name), parse_grower(words[2..])))
+    ["HANDOFF", name, "any"] => :command(:hand_off_to_any(parse_lot_name(name)))
     ["HANDOFF", name, machine] =>
       :command(:hand_off(parse_lot_name(name), parse_machine(machine, malaxers)))
     ["CLEARED", name] => :command(:confirm_cleared(parse_lot_name(name)))
@@ -45,6 +46,8 @@ spec fn is_worded_as(request: Request, line: Str) -> Bool {
     :command(:register(name, _)) => words.size >= 3 and words[0] == "REGISTER" and words[1] == name
     :command(:hand_off(name, machine)) =>
       words.size == 3 and words[0] == "HANDOFF" and words[1] == name and words[2] == machine.name()
+    :command(:hand_off_to_any(name)) =>
+      words.size == 3 and words[0] == "HANDOFF" and words[1] == name and words[2] == "any"
     :command(:confirm_cleared(name)) =>
       words.size == 2 and words[0] == "CLEARED" and words[1] == name
     :command(:close(which)) => words.size == 2 and words[0] == "CLOSE" and words[1] == which.name
@@ -116,13 +119,13 @@ spec fn closed_entry(state: Mill, malaxers: [Malaxer]) -> Text {
   if earlier == "" { " closed={last.name}" } else { "{earlier},{last.name}" }
 }
 
-pub fn success_reply(command: Command) -> Text {
-  match command {
-    :register(name, _) => "OK registered {name}"
-    :hand_off(name, machine) => "OK granted {name} {machine.name()}"
-    :confirm_cleared(name) => "OK cleared {name}"
-    :close(which) => "OK closed {which.name}"
-    :open(which) => "OK opened {which.name}"
+pub fn success_reply(outcome: Outcome) -> Text {
+  match outcome {
+    :registered(name) => "OK registered {name}"
+    :granted(name, machine) => "OK granted {name} {machine.name()}"
+    :cleared(name) => "OK cleared {name}"
+    :closed(which) => "OK closed {which.name}"
+    :opened(which) => "OK opened {which.name}"
   }
 }
 
@@ -153,6 +156,7 @@ pub fn refusal_reply(refusal: Refusal) -> Text {
     :moved_on(name, lot) => "ERR moved_on {name} {lot.stage_name()}"
     :occupied(machine, occupant) => "ERR occupied {machine.name()} {occupant}"
     :closed(which) => "ERR closed {which.name}"
+    :all_closed => "ERR closed any"
     :not_handed_off(name, machine) => "ERR not_handed_off {name} {machine.name()}"
     :already_cleared(name, machine) => "ERR already_cleared {name} {machine.name()}"
   }

@@ -7,7 +7,7 @@ import server/listener
 import server/rules
 import server/saved_state
 import ./lots { Malaxer }
-import ./mill { Command, database, Mill, Refusal }
+import ./mill { Command, database, Mill, Outcome, Refusal }
 import ./promises
 import ./protocol { BadLine }
 import ./roles { Role, SignInFailure }
@@ -109,8 +109,9 @@ fn respond(
   // A command gets its `OK` only once it has been saved, and otherwise the refusal that it met.
   claim after protocol.parse returned :command(command) {
     if succeeds {
-      (save(command: command) returned _ and result == protocol.success_reply(command))
-        or any save failed Refusal(refusal) { result == protocol.refusal_reply(refusal) }
+      any save(command: saved) returned outcome {
+        saved == command and result == protocol.success_reply(outcome)
+      } or any save failed Refusal(refusal) { result == protocol.refusal_reply(refusal) }
     }
   }
 
@@ -126,17 +127,23 @@ fn respond(
     }
     :list_machines => protocol.machines_reply(database.state(), malaxers)
     :command(command) => {
-      save(role, command) catch Refusal(refusal) { return protocol.refusal_reply(refusal) }
-      protocol.success_reply(command)
+      outcome = save(role, command, malaxers) catch Refusal(refusal) {
+        return protocol.refusal_reply(refusal)
+      }
+
+      protocol.success_reply(outcome)
     }
   }
 }
 
 // The store runs one change at a time, so nothing comes between a command's checks and its edits.
-fn save(role: Role, command: Command) {
-  claim before Mill.apply(_, applied_role, applied) { applied_role == role and applied == command }
+fn save(role: Role, command: Command, malaxers: [Malaxer]) -> Outcome {
+  claim before Mill.apply(_, applied_role, applied, listed) {
+    applied_role == role and applied == command and listed == malaxers
+  }
+
   claim if succeeds {
-    Mill.apply returned _ and saved_state.Database.change returned _
+    Mill.apply returned result and saved_state.Database.change returned _
   }
 
   // The store doesn't claim that it passes a failure on unchanged, so this can't be proved.
@@ -144,10 +151,10 @@ fn save(role: Role, command: Command) {
 
   database.change(rules.no_caller(), (state, _) => {
     // `Mill.apply` makes the whole of the change, so its claims hold of what's saved.
-    claim before Mill.apply(given, _, _) { identical(given, old state) }
-    claim every Mill.apply(left, _, _) returned _ { identical(left, state) }
+    claim before Mill.apply(given, _, _, _) { identical(given, old state) }
+    claim every Mill.apply(left, _, _, _) returned _ { identical(left, state) }
 
-    state.apply(role, command)
+    state.apply(role, command, malaxers)
   })
 }
 
