@@ -1435,14 +1435,14 @@ test "a start serves only a mill that's called new, or one that was begun in tha
 // ## Against a model
 
 // The requests that take a lot through the mill, each with the role that should send it.
-fn requests_for(name: Str, grower: Str) -> List<(Text, Text)> {
+fn requests_for(name: Str, grower: Str, malaxer: Str = "malaxer") -> List<(Text, Text)> {
   [
     ("operator", "REGISTER {name} {grower}"),
     ("crusher", "HANDOFF {name} crusher"),
-    ("crusher", "HANDOFF {name} malaxer"),
+    ("crusher", "HANDOFF {name} {malaxer}"),
     ("crusher", "CLEARED {name}"),
-    ("malaxer", "HANDOFF {name} decanter"),
-    ("malaxer", "CLEARED {name}"),
+    (malaxer, "HANDOFF {name} decanter"),
+    (malaxer, "CLEARED {name}"),
     ("decanter", "CLEARED {name}"),
   ]
 }
@@ -1474,4 +1474,54 @@ test "the server agrees with a plain model, from registration until every lot is
       }
     }
   })
+}
+
+// The same for a row of malaxers, which are also closed, opened and left out of TOKENS.
+test "the server agrees with a plain model when the mill has several malaxers" {
+  set_time_limit(120s)
+  var rng = random.new(each(0..6))
+  row: List<Str> = ["malaxer", "malaxer2", "malaxer10"]
+  names: List<Str> = ["A17", "B4", "C9", "D", "E"]
+  var model = Model { malaxers: row.map(it => "{it}") }
+  model.growers =
+    Map.of_pairs([("A17", "Ana Ruiz"), ("B4", "Grower of B4"), ("C9", "Grower of C9")])
+  with_three_malaxers(() => {
+    while not names.all(name => model.respond("grower", "WHERE {name}").contains(" done ")) {
+      (name, malaxer) = (names[rng.below(names.size)], row[rng.below(row.size)])
+      requests = requests_for(name, "Ana", malaxer) + [
+        ("crusher", "HANDOFF {name} any"),
+        ("operator", "{if rng.below(3) == 0 { "CLOSE" } else { "OPEN" }} {malaxer}"),
+      ]
+      (proper_role, line) = requests[rng.below(requests.size)]
+      roles = role_names.map(it => "{it}") + model.malaxers[1..]
+      role = if rng.below(5) == 0 or not roles.has(proper_role) {
+        roles[rng.below(roles.size)]
+      } else {
+        proper_role
+      }
+
+      expect send(role, line) == model.respond(role, line)
+      for question in ["MACHINES", "WHERE {name}"] {
+        expect send(role, question) == model.respond(role, question)
+      }
+
+      if rng.below(50) == 0 {
+        power_loss()
+        restart_with_fewer(edit model, row[1..].filter(_ => rng.below(3) > 0))
+      }
+    }
+  })
+}
+
+// Tries a start with just these beside number 1, and falls back on the malaxers that it last had.
+fn restart_with_fewer(edit model: Model, kept: List<Str>) {
+  if other_malaxers.any(it => not kept.has(it) and model.occupant(it) is not none) {
+    since = checkpoint()
+    restart([tokens_for(role_names + kept)])
+    expect since.exit_codes() == [2]
+  } else {
+    model.malaxers = (["malaxer"] + kept).map(it => "{it}")
+  }
+
+  restart_with(model.malaxers[1..].map(it => it[..]))
 }
