@@ -1,7 +1,7 @@
 #!/bin/bash
 # Runs the built server over real sockets: a first start, a race of many clients, a kill, the largest
-# request, a season of lots, the records' permissions, a full server and floods. The test runner sets
-# PROGRAM and PORT, and LOTS can make the season longer.
+# request, a season of lots, the records' permissions, a full server, floods and a mill with twelve
+# malaxers. The test runner sets PROGRAM and PORT, and LOTS can make the season longer.
 set -e
 umask 000  # so that it's the server that keeps its records private
 trap 'kill "$pid" 2> /dev/null || true' EXIT
@@ -11,6 +11,7 @@ few_files=128
 little_memory=32M
 lots=${LOTS:-1000}
 flags=
+machines="OK crusher=- malaxer=- decanter=-"  # what MACHINES shows between lots
 
 token() { echo "secret-token-of-the-$1"; }
 TOKENS=$(for role in operator crusher malaxer decanter; do echo "$role:$(token $role)"; done | paste -sd,)
@@ -88,7 +89,7 @@ fill_server() {
   while [ ${#visitors[@]} -lt "$1" ]; do
     connect
     ask MACHINES
-    [ "$reply" = "OK crusher=- malaxer=- decanter=-" ] || break
+    [ "$reply" = "$machines" ] || break
     visitors+=("$client")
   done
   [ "$reply" = "ERR busy" ] || fail "after ${#visitors[@]} visitors, the next got: $reply"
@@ -229,3 +230,57 @@ survive_flood MACHINES
 survive_flood "CLEARED A"
 survive_flood WHERE
 survive_flood "REGISTER A$(printf ' a%.0s' $(seq 507))"
+
+# The largest mill has twelve malaxers. Many requests race to send one lot to different ones.
+four_tokens=$TOKENS
+for n in $(seq 12 -1 2); do TOKENS+=",malaxer$n:$(token malaxer$n)"; done
+hang_up $operator $crusher $malaxer $decanter
+start_server
+sign_in_all
+client=$crusher
+expect_reply "HANDOFF A crusher" "OK granted A crusher"
+clients=()
+for i in $(seq $racers); do connect; sign_in crusher; clients[i]=$client; done
+for i in $(seq $racers); do echo "HANDOFF A malaxer$((i % 11 + 2))" >&"${clients[i]}"; done
+for client in "${clients[@]}"; do read -r -t 30 -u "$client" reply; echo "$reply"; done > replies
+winner=$(awk '$1 == "OK" { print $4 }' replies)
+[ "$(grep -c '^OK granted' replies)" = 1 ] || fail "the lot was granted these malaxers: $winner"
+[ "$(grep -cxE "ERR (wrong_malaxer|already_granted) A $winner" replies)" = $((racers - 1)) ] \
+  || fail "a loser wasn't told of $winner"
+hang_up "${clients[@]}"
+
+client=$crusher
+expect_reply "CLEARED A" "OK cleared A"
+connect
+sign_in "$winner"
+expect_reply "HANDOFF A decanter" "OK granted A decanter"
+expect_reply "CLEARED A" "OK cleared A"
+client=$decanter
+expect_reply "CLEARED A" "OK cleared A"
+
+# Malaxers 2 to 12 each get a lot with the longest name, and are closed. That makes MACHINES about as
+# long as it can be while lots still go through number 1.
+client=$operator
+expect_reply "CLOSE malaxer" "OK closed malaxer"
+row= closed=
+for n in $(seq 2 12); do
+  printf -v name 'row-%060d' "$n"
+  client=$operator
+  expect_reply "REGISTER $name Ana" "OK registered $name"
+  client=$crusher
+  expect_reply "HANDOFF $name crusher" "OK granted $name crusher"
+  expect_reply "HANDOFF $name any" "OK granted $name malaxer$n"
+  expect_reply "CLEARED $name" "OK cleared $name"
+  row+=" malaxer$n=$name" closed+=",malaxer$n"
+done
+client=$operator
+expect_reply "OPEN malaxer" "OK opened malaxer"
+for n in $(seq 2 12); do expect_reply "CLOSE malaxer$n" "OK closed malaxer$n"; done
+machines="OK crusher=- malaxer=-$row decanter=- closed=${closed#,}"
+expect_reply MACHINES "$machines"
+
+# A start can't leave them out, and a flood of that longest reply is survived too.
+kill_server
+TOKENS=$four_tokens expect_refused 2 "$name.* malaxer12" --data records
+survive_flood MACHINES
+survive_flood "CLOSE malaxer12"
