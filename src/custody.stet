@@ -2,6 +2,7 @@
 // the order of the machines for themselves, so that a slip in the commands' table can't hide here.
 import ./lots { Lot, LotName, Machine, Malaxer, Stage }
 import ./mill { Mill }
+import ./promises
 
 table is_next(from: Stage, to: Stage) -> Bool {
   :waiting  | :crusher  => true
@@ -83,6 +84,21 @@ pub spec fn tracks_every_batch(state: Mill) -> Bool {
       state.occupant(machine) == name
     }
   }
+}
+
+// A malaxer's occupant was granted that very malaxer, even if it has moved on since.
+pub spec fn occupants_were_granted(state: Mill) -> Bool {
+  every which: Malaxer {
+    if state.occupant(:malaxer(which)) is some(name) { promises.malaxer_of(state, name) == which }
+  }
+}
+
+// One lot never occupies two malaxers.
+pub proof fn lots_are_never_split(state: Mill, name: LotName, first: Malaxer, second: Malaxer) {
+  require occupants_were_granted(state)
+  require state.occupant(:malaxer(first)) == name, state.occupant(:malaxer(second)) == name
+
+  claim first == second
 }
 
 // No occupied malaxer is missing from these, which are the ones that `MACHINES` shows.

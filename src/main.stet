@@ -9,7 +9,7 @@ import server/config
 import server/listener
 import server/saved_state
 import ./lots { Malaxer }
-import ./mill { database, Mill }
+import ./mill { database }
 import ./protocol
 import ./records
 import ./roles
@@ -53,6 +53,11 @@ data Options is cli.Cli {
 }
 
 fn serve(address: net.Address, tokens: config.Tokens, malaxers: [Malaxer]) {
+  // Every request is read, run and answered with those same malaxers.
+  claim before protocol.parse(_, listed) { listed == malaxers }
+  claim before talk.save(_, _, listed) { listed == malaxers }
+  claim before protocol.machines_reply(_, listed) { listed == malaxers }
+
   has_listened = listener.serve(
     address.host,
     address.port,
@@ -74,10 +79,7 @@ fn main() {
 
   // It serves only with malaxers that have been checked against the records.
   claim before serve(_, _, served) {
-    last saved_state.Database<Mill>.state returned state
-      and last records.check_malaxers(checked, listed) returned _
-      and identical(checked, state)
-      and listed == served
+    last records.check_malaxers(listed) returned _ and listed == served
   }
 
   system.private_file_modes()  // so that this machine's other users can't read what it saves
@@ -85,7 +87,7 @@ fn main() {
   tokens = roles.read_tokens()
   malaxers = roles.list_malaxers(tokens)
   with saved_state.Store = records.open(options.data.path(), options.new_mill) {
-    records.check_malaxers(database.state(), malaxers)
+    records.check_malaxers(malaxers)
     database.upkeep().run(() => serve(options.listen, tokens, malaxers))
   }
 }

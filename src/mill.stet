@@ -67,11 +67,16 @@ pub Mill is saved_state.Stored {
 
     if not tx.skips_proof {
       proved require if custody.tracks_every_batch(before) { custody.tracks_every_batch(after) }
+      proved require if custody.occupants_were_granted(before) {
+        custody.occupants_were_granted(after)
+      }
     }
   }
 }
 
 pub proof fn new_mill_tracks_every_batch() { claim custody.tracks_every_batch(Mill {}) }
+
+pub proof fn new_mill_has_no_stray_occupant() { claim custody.occupants_were_granted(Mill {}) }
 
 pub const database = saved_state.Database<Mill>.new()
 
@@ -168,6 +173,21 @@ pub fn Mill.apply(edit self, role: Role, command: Command, malaxers: [Malaxer]) 
   // The server chooses the lowest-numbered of the mill's malaxers that's open and empty.
   claim if succeeds and command is :hand_off_to_any(_) {
     result is :granted(_, :malaxer(chosen)) and promises.is_first_free(old self, malaxers, chosen)
+  }
+
+  // A lot that has been granted a malaxer keeps it for good, and is never granted a second.
+  claim every name: LotName {
+    if promises.malaxer_of(old self, name) is some(own) {
+      promises.malaxer_of(self, name) == own
+        and not (succeeds and result is :granted(granted, :malaxer(_)) and granted == name)
+    }
+  }
+
+  // No malaxer that `MACHINES` leaves out becomes occupied. `protocol.parse` lets no other be
+  // named.
+  claim if custody.lists_every_occupied(old self, malaxers)
+      and promises.names_only(command, malaxers) {
+    custody.lists_every_occupied(self, malaxers)
   }
 
   // No malaxer takes a lot while it's closed.

@@ -10,6 +10,14 @@ pub spec fn asks_for(command: Command, name: LotName, machine: Machine) -> Bool 
     or (command == :hand_off_to_any(name) and machine is :malaxer(_))
 }
 
+// Whether any malaxer that the request names is one of these.
+pub spec fn names_only(command: Command, malaxers: [Malaxer]) -> Bool {
+  match command {
+    :hand_off(_, :malaxer(which)) | :close(which) | :open(which) => malaxers.has(which)
+    else => true
+  }
+}
+
 // Whether this is the one request that takes the lot from how it `was` to how it is `now`.
 pub spec fn asks_to_move(role: Role, command: Command, name: LotName, was: Lot, now: Lot) -> Bool {
   match (was.stage, now.stage) {

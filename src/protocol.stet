@@ -11,6 +11,7 @@ pub type BadLine = unknown_command | bad_arguments
 pub fn parse(line: [u8], malaxers: [Malaxer]) -> Request {
   // A request names just the lot and the machine that its line does.
   claim if succeeds { line.utf8() is some(sent) and is_worded_as(result, sent) }
+  claim if succeeds and result is :command(command) { promises.names_only(command, malaxers) }
 
   // Every attempt to sign in counts as one, so that none can leave the client in its old role.
   claim if line.utf8() is some(sent) and sent.words().list() is ["AUTH", ..] {
@@ -86,11 +87,20 @@ pub fn machines_reply(state: Mill, malaxers: [Malaxer]) -> Text {
 
   var reply: Text = "OK"
   add_machine(edit reply, state, :crusher)
-  for malaxer in malaxers { add_machine(edit reply, state, :malaxer(malaxer)) }
+  for at, malaxer in malaxers {
+    invariant reply == "OK crusher={crusher}{malaxer_entries(state, malaxers[..at])}"
+
+    add_machine(edit reply, state, :malaxer(malaxer))
+  }
+
   add_machine(edit reply, state, :decanter)
 
+  spec occupants = reply
   var separator = " closed="
-  for malaxer in malaxers {
+  for at, malaxer in malaxers {
+    invariant reply == "{occupants}{closed_entry(state, malaxers[..at])}"
+    invariant separator == if closed_entry(state, malaxers[..at]) == "" { " closed=" } else { "," }
+
     if state.is_closed(malaxer) {
       reply.add("{separator}{malaxer.name}")
       separator = ","
@@ -120,6 +130,9 @@ spec fn closed_entry(state: Mill, malaxers: [Malaxer]) -> Text {
 }
 
 pub fn success_reply(outcome: Outcome) -> Text {
+  // A station that left the choice to the server pours where this says.
+  claim if outcome is :granted(name, machine) { result == "OK granted {name} {machine.name()}" }
+
   match outcome {
     :registered(name) => "OK registered {name}"
     :granted(name, machine) => "OK granted {name} {machine.name()}"

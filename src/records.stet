@@ -30,9 +30,11 @@ pub fn open(folder: Path, is_new_mill: Bool) -> saved_state.OpenStore<Mill> {
 
 // An occupied malaxer that TOKENS left out would be missing from `MACHINES`, and have no station
 // to confirm its lot.
-pub fn check_malaxers(state: Mill, malaxers: [Malaxer]) {
-  claim succeeds == custody.lists_every_occupied(state, malaxers)
+pub fn check_malaxers(malaxers: [Malaxer]) {
+  claim last saved_state.Database<Mill>.state returned saved
+    and succeeds == custody.lists_every_occupied(saved, malaxers)
 
+  state = database.state()
   var message: LogLine = "must name every malaxer that's occupied"
   var is_complete = true
   for malaxer in Malaxer.all {

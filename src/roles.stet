@@ -57,6 +57,8 @@ pub fn read_tokens() -> config.Tokens {
 
 // A mill has the malaxers that TOKENS names.
 pub fn list_malaxers(tokens: config.Tokens) -> List<Malaxer> {
+  claim every which: Malaxer { result.has(which) == tokens.has(which.name) }
+
   Malaxer.all.filter(malaxer => tokens.has(malaxer.name))
 }
 
