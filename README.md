@@ -1,6 +1,6 @@
 # Olive Lot Custody Relay
 
-A TCP line server that follows growers' olives through a mill's crusher, malaxer and decanter. It
+A TCP line server that follows growers' olives through a mill's crusher, malaxers and decanter. It
 refuses each handoff until the receiving machine has confirmed that the previous lot is gone.
 
 ## Running it
@@ -43,6 +43,42 @@ To try it, run this in another bash shell:
     ask WHERE A17                     # OK A17 malaxer Ana Ruiz
     ask MACHINES                      # OK crusher=B4 malaxer=A17 decanter=-
 
+## Several malaxers
+TOKENS may also name any of `malaxer2` to `malaxer12`, with gaps. Each is a machine with its own
+station and role, and plain `malaxer` is number 1. To add two, stop the server and start it again:
+
+    for role in malaxer2 malaxer3; do
+      openssl rand -hex 16 > $role.token
+      TOKENS="$TOKENS,$role:$(cat $role.token)"
+    done
+    tmp/main --listen 127.0.0.1:7000 --data data
+
+On a new connection, the example above goes on:
+
+    ask AUTH "$(cat operator.token)"  # OK operator
+    ask CLOSE malaxer2                # OK closed malaxer2
+    ask AUTH "$(cat crusher.token)"   # OK crusher
+    ask HANDOFF B4 malaxer            # ERR occupied malaxer A17
+    ask HANDOFF B4 malaxer2           # ERR closed malaxer2
+    ask HANDOFF B4 any                # OK granted B4 malaxer3
+    ask HANDOFF B4 any                # ERR already_granted B4 malaxer3
+    ask HANDOFF B4 malaxer            # ERR wrong_malaxer B4 malaxer3
+    ask WHERE B4                      # OK B4 malaxer3 Bruno Costa
+    ask MACHINES  # OK crusher=B4 malaxer=A17 malaxer2=- malaxer3=B4 decanter=- closed=malaxer2
+
+- **A lot goes into one malaxer.** Only that one's station can hand it on or clear it. The malaxers
+  share the decanter, with no queue.
+- **`any` grants the lowest-numbered malaxer that's open and empty.** If every open one is occupied,
+  `ERR occupied` names the lowest-numbered of them. If you lose the reply, send `any` again, and
+  `already_granted` tells you where to pour.
+- **Closing only stops new lots.** A lot that was granted the malaxer before may still be poured, so
+  **before you wash or repair one, close it, and then wait until `MACHINES` shows it empty.** It stays
+  closed until it's opened, even through starts that leave it out.
+- **A start can't leave out an occupied malaxer.** It stops with exit code 2, names the malaxer and
+  its lot, and alters no lot or machine. Start with a token for it, and drop that once it has cleared.
+- **Records from before there were several open as they are.** Their lots that got past the crusher
+  were granted `malaxer`. That older build won't start on records in which a lot has had another.
+
 ## What protects a role
 **Only that its token is secret and can't be guessed.** Whoever has a station's token can confirm
 that its machine is clear, from anywhere that reaches the server.
@@ -67,18 +103,26 @@ A request is one line of UTF-8 that ends in LF or CR LF, and gets one line in re
 | `REGISTER lot grower` | the operator | `OK registered lot` |
 | `HANDOFF lot crusher` | the crusher | `OK granted lot crusher` |
 | `HANDOFF lot malaxer` | the crusher | `OK granted lot malaxer` |
-| `HANDOFF lot decanter` | the malaxer | `OK granted lot decanter` |
+| `HANDOFF lot any` | the crusher | `OK granted lot malaxer`, with the one that was chosen |
+| `HANDOFF lot decanter` | the lot's malaxer | `OK granted lot decanter` |
 | `CLEARED lot` | a station, about its own machine | `OK cleared lot` |
+| `CLOSE malaxer` | the operator | `OK closed malaxer`, also for a repeat |
+| `OPEN malaxer` | the operator | `OK opened malaxer`, also for a repeat |
+
+Here `malaxer` stands for the name of any malaxer in TOKENS. `MACHINES` lists them all in number order.
+While any of them is closed, it ends with ` closed=` and their names, in that order, joined by commas.
 
 A token is the rest of the line, so it may have spaces. A wrong or missing one gets `ERR bad_token`.
 
-A lot's stages are `waiting`, `crusher`, `malaxer`, `decanter` and `done`. It occupies a machine
+A lot's stages are `waiting`, `crusher`, its malaxer's name, `decanter` and `done`. It occupies a machine
 from its handoff until that station sends `CLEARED`, even if it has moved on. The crusher and the
-malaxer send that after they've handed the lot on, and the decanter's makes the lot `done`.
+malaxers send that after they've handed the lot on, and the decanter's makes the lot `done`.
 
 | Refusal, which changes nothing | Meaning |
 |-|-|
 | `ERR occupied machine lot` | That lot is in the way. Ask again later. |
+| `ERR closed machine` | The handoff would be granted if that malaxer were open. `ERR closed any` says that none is. |
+| `ERR wrong_malaxer lot machine` | The lot was granted that malaxer, and the request is to or from another. Only the last three refusals here come before it. |
 | `ERR too_early lot stage` | The lot has only got as far as that stage. |
 | `ERR not_handed_off lot machine` | Hand the lot on before you clear it. |
 | `ERR already_granted lot machine` | The handoff is a repeat, and the lot is in that machine now. |
@@ -87,15 +131,16 @@ malaxer send that after they've handed the lot on, and the decanter's makes the 
 | `ERR exists lot grower` | The name belongs to that grower's lot. |
 | `ERR unknown_lot lot` | No lot has that name. |
 | `ERR not_allowed` | This connection's role may not send that. |
-| `ERR bad_arguments` | A word is missing, extra or malformed. |
+| `ERR bad_arguments` | A word is missing, extra or malformed, or names a malaxer that's not in TOKENS. |
 
 The server closes the connection after `ERR unknown_command`, `ERR too_long`, `ERR bad_token`,
 `ERR try_later` (too many short, wrong tokens from a public address), `ERR busy` (too many
 connections) and `ERR unconfirmed` (a save failed).
 
 After `ERR unconfirmed` or a lost reply, the command may or may not have been saved. Reconnect, sign
-in and send it again. That's always safe, and `already_cleared`, or `exists` with your grower, tells
-you that it was saved before. A handoff that was saved before gets one of two replies:
+in and send it again. That's always safe, except that a late `OPEN` or `CLOSE` undoes one that was sent
+in between. `already_cleared`, or `exists` with your grower, tells you that it was saved before.
+A handoff that was saved before gets one of two replies:
 - **`already_granted` is as good as the `OK granted` that was lost.** The lot that you named is in
   that machine at that moment, so go on as you would have.
 - **`moved_on` means don't pour.** The lot that you named was granted that machine once, but has
@@ -114,42 +159,57 @@ on the records that it last saved. They don't cover running out of memory or tim
 - Two lots are never in one machine, and a machine with a lot in it never looks empty.
 - Nothing fills a machine but a handoff of that very lot, which is granted only if it's empty.
 - Nothing frees a machine but its own station's confirmation about the lot that occupies it.
+- A lot that has been granted a malaxer keeps it, is never granted a second and never occupies two.
+  Only that malaxer's station can send it to the decanter or clear it from a malaxer. A request to or
+  from another, by a role that may send it, gets `wrong_malaxer` with the one that was granted.
+- No malaxer takes a lot while it's closed. Only the operator's request about that very one closes or
+  opens it.
+- `any` grants the lowest-numbered of the mill's malaxers that's open and empty. If there's none, it
+  names the lowest-numbered open one and its lot, or says that all are closed.
+- A malaxer that the mill doesn't list never becomes occupied.
 - Every lot starts as waiting, keeps its grower and is never removed. Only the operator registers one.
 - A lot moves one stage at a time, and only when the right station asks about that very lot. It's
   done only on the decanter's confirmation.
 - Unless its save fails, every proper request is accepted and carried out: the operator's with a new
-  name, the right station's for a lot's next machine when that's empty, and a station's confirmation
-  of its occupant once that has been handed on or is in the decanter. All others are refused, and
-  change nothing.
+  name or about a malaxer, the right station's for a lot's next machine when that's open and empty,
+  and a station's confirmation of its occupant once that has been handed on or is in the decanter.
+  All others are refused, and change nothing.
 - When the right station asks for a lot's next machine and it's occupied, the refusal has the lot
   that's in the way.
-- Each refusal is true, and is about the request that got it. From a role that may send them, a
-  handoff gets `already_granted` exactly when the lot's stage is that machine, and `moved_on`, with
-  its stage, exactly when that's a later one. Either means that the handoff was accepted before. A
-  confirmation gets `already_cleared` exactly when it was accepted before, and `exists` has the
-  grower whose lot has that name.
+- Each refusal is true, and is about the request that got it. From a role that may send them, and
+  unless it gets `wrong_malaxer`, a handoff gets `already_granted` exactly when the lot's stage is that
+  machine, and `moved_on`, with its stage, exactly when that's a later one. For `any`, that machine is
+  the lot's own malaxer. Either means that the lot was granted it before. A confirmation gets
+  `already_cleared` exactly when it was accepted before, and `exists` has the grower whose lot has
+  that name.
 - When a handoff is granted or gets `already_granted`, that very lot is in that machine.
 
 **Of every connection** (src/main.stet, src/talk.stet, src/roles.stet and src/protocol.stet):
 - Only a whole line from a client changes the records, so a dropped connection or a timeout can't.
-  The command has the lot and the machine that the line names.
+  The command has the lot and the machine that the line names, and names no malaxer that the mill
+  doesn't list.
 - A command runs with the role of its own connection's latest sign-in, or as a visitor's if there was
   none. A client gets a role only if the token check says that the token it sent is that role's.
 - Every `AUTH` request goes to the token check. No line is run after a failed sign-in or save.
 - A command gets its `OK` only after the store has reported it saved.
 - `WHERE` shows the lot's saved stage and grower, or `unknown_lot` if there's no such lot. `MACHINES`
-  shows each machine's saved occupant, and a dash only for an empty one.
+  shows each listed machine's saved occupant, a dash only for an empty one, and just the listed
+  malaxers that are closed.
+- `OK granted` and `ERR wrong_malaxer` name the lot and the machine that it was granted.
 - No refusal is worded as an `OK`, or as a repeat when it isn't one. `ERR occupied` ends with the lot
   in the way.
 
 **Of every start** (src/main.stet and src/records.stet):
 - A folder in which no records were found is opened only with `--new-mill`, and one in which some were
   found only without it. Finding them is only tested.
+- The server serves only if every occupied malaxer is listed, and then uses that list for every request.
+  That the list comes from TOKENS, and is in number order, is only tested.
 
 ## What's also checked as it runs
-Before a change is saved, the server checks that lots keep their growers and their order of stages,
-that a lot enters only an empty machine, that a new occupant is really in its machine, and that a
-machine is freed only after its lot has moved on. It's proved that no command fails these checks.
+Before a change is saved, the server checks that lots keep their growers, their malaxers and their
+order of stages, that a lot enters only an empty machine and never a closed one, that a new occupant is
+really in its machine, and that a machine is freed only after its lot has moved on. It's proved that no
+command fails these checks.
 
 ## What's only tested
 - That racing requests take effect one at a time, which the store sees to, and that the store hands
@@ -157,8 +217,10 @@ machine is freed only after its lot has moved on. It's proved that no command fa
 - That whatever got an `OK` survives a crash, a power cut or a failing disk, and that nobody is told
   of a handoff that those could still undo.
 - That a well-formed line is understood and gets a reply, that a grower's name is read correctly, and
-  the rest of the replies' wording, such as the names in an `OK granted` and the machine in an
-  `ERR occupied`. The server is compared with a plain model on requests in random order.
+  the rest of the replies' wording, such as the machine in an `ERR occupied` or an `ERR closed`. The
+  server is compared with a plain model on requests in random order, with one malaxer and with several.
+- That records from the one-malaxer build open as they are, and that a malaxer stays closed through
+  restarts.
 - Reading TOKENS, refusing to start with a token that's too short or can't be sent, comparing tokens,
   the limit on guesses and where there's none, and that no token is logged, saved or hinted at in a
   refusal. How long a refusal takes isn't tested.
