@@ -596,6 +596,26 @@ test "any takes the lowest-numbered malaxer that's open and empty, and says wher
   })
 }
 
+test "when any races with its repeat or a named malaxer, the loser is told the winner's" {
+  word = each("any", "malaxer2")
+  with_three_malaxers(() => {
+    hand_off("crusher", "A17", "crusher")
+    sign_in("retry", "crusher")
+    requests: List<(Str, Str)> = [("crusher", "any"), ("retry", word)]
+    replies = simulate(
+      only: [],
+      () => tasks.map(requests, ((client, asked)) => send(client, "HANDOFF A17 {asked}")),
+    )
+
+    if word == "any" {
+      expect replies.sorted() == ["ERR already_granted A17 malaxer", "OK granted A17 malaxer"]
+    } else {
+      expect replies == ["OK granted A17 malaxer", "ERR wrong_malaxer A17 malaxer"]
+        or replies == ["ERR already_granted A17 malaxer2", "OK granted A17 malaxer2"]
+    }
+  })
+}
+
 test "whatever fails, a lot whose requests race goes into one malaxer, and all are told that one" {
   with_three_malaxers(() => {
     hand_off("crusher", "A17", "crusher")
