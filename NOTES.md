@@ -1,7 +1,9 @@
 # Notes
 
 ## Open questions
-None.
+- **Is it right that `DISCARD` frees no machine?** The ticket says that the mill gets on with the lots
+  behind a discarded one, but not how its machines are freed. The fruit may still be in them, so rules
+  1 and 2 decide: each machine that it occupies stays occupied until its own station sends `CLEARED`.
 
 ## Rules that must always hold
 1. **My olives never go into a machine that still has someone else's batch.** A handoff is refused
@@ -10,7 +12,8 @@ None.
    late or repeated confirmation about an earlier lot frees nothing.
 3. **A dropped connection, a restart or a power cut never makes an occupied machine look empty.**
    Whatever was answered with `OK` is kept.
-4. **My lot visits the crusher, a malaxer and the decanter in that order,** once each.
+4. **My lot visits the crusher, a malaxer and the decanter in that order,** once each, or stops where
+   it's discarded.
 5. **When two requests race for one machine, only one wins.**
 6. **My lot stays mine.** Only the operator registers lots, and a lot's name is never given to
    another.
@@ -30,6 +33,10 @@ None.
 15. **An occupied malaxer never goes missing from `MACHINES`.** A start that would leave it out stops.
 16. **A mill with one malaxer that sends no `any`, `CLOSE` or `OPEN` sees nothing of the others** in
     its replies, unless it once had them.
+17. **A discarded lot stays discarded,** through restarts too. It's never granted a machine again, and
+    never shows as `done`.
+18. **Only the operator discards a lot, and only the one that was named.**
+19. **A mill that discards nothing sees nothing of discarding** in its replies.
 
 ## Other rules
 - A lot's name is 1 to 64 ASCII letters, digits and dashes, and doesn't begin with a dash. Case
@@ -43,10 +50,12 @@ None.
 - The station that has a lot asks for its handoff, and the crusher asks for a waiting one.
 - Waiting lots aren't a queue, so the crusher may take any of them. Nor do the malaxers queue for the
   decanter. A refused handoff reserves nothing.
-- A lot can't be renamed or canceled. One that was registered by mistake just stays waiting.
+- A lot can't be renamed. One that was registered by mistake can be discarded, and its name stays taken.
+- A station whose machine a discarded lot occupies clears it without handing it on. One that has
+  cleared it, before the discard or after, gets `already_cleared`.
 - Two lots of one grower wait for each other, like any two.
-- Whoever has a station's token may act for it when its terminal breaks. There's no other override,
-  and nothing for a spoiled batch.
+- Whoever has a station's token may act for it when its terminal breaks. There's no other way to
+  free its machine.
 - Several connections may have one role. A role lasts until the connection ends or signs in again.
 - A silent connection is closed after a minute, or after 24 hours if it has signed in.
 - The server admits one connection for each 256 KB of its memory limit, or fewer if it's short of
