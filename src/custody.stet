@@ -67,10 +67,12 @@ pub fn closed_malaxers_take_nothing(before: Mill, after: Mill) -> Bool {
   })
 }
 
+// The lot has to have been discarded by an earlier change, so a discard itself frees nothing.
 pub fn occupants_stay_until_gone(before: Mill, after: Mill) -> Bool {
   holds_of_every_machine(machine => {
     name = before.occupant(machine) else return true
     if after.occupant(machine) is some(occupant) { return occupant == name }
+    if before.lots.get(name) is some(was) and was.is_discarded { return true }
     after.lots.get(name) is some(lot) and machine_of(lot) != machine
   })
 }

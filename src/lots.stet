@@ -68,6 +68,9 @@ pub data Lot {
   // The one that it was granted, which means nothing until it's past the crusher. Records from
   // before a mill could have several lack this field, so its default has to stay number 1.
   malaxer: Malaxer = :malaxer,
+
+  // A discarded lot keeps its stage and its malaxer, which say which stations have had it.
+  is_discarded: Bool = false,
 }
 
 pub fn Lot.has_reached(self, stage: Stage) -> Bool { Int(@stage) >= Int(stage) }
@@ -76,8 +79,16 @@ pub fn Lot.granted_malaxer(self) -> Malaxer? {
   if @has_reached(:malaxer) { @malaxer } else { none }
 }
 
+pub fn Lot.was_granted(self, machine: Machine) -> Bool {
+  match machine {
+    :malaxer(which) => @granted_malaxer() == which
+    :crusher | :decanter => @has_reached(machine.stage())
+  }
+}
+
 // While a lot is in a malaxer, its stage goes by that malaxer's name.
 pub fn Lot.stage_name(self) -> Str {
+  if @is_discarded { return "discarded" }
   if @stage is :malaxer { @malaxer.name } else { @stage.name }
 }
 

@@ -746,6 +746,149 @@ fn reopen_and_race() {
   }
 }
 
+// ## Discarding a lot
+
+fn discard(name: Str) {
+  expect send("operator", "DISCARD {name}") == "OK discarded {name}"
+}
+
+// The ticket's cases 1 to 6, each of which goes on from the one before.
+test "a waiting lot is discarded, and the mill gets on with the others" {
+  with_server(() => {
+    send_sigterm()
+    restart([tokens_for(role_names + ["malaxer2"])])
+    reconnect_roles()
+    sign_in("malaxer2", "malaxer2")
+    for (name, grower) in [("A17", "Ana Ruiz"), ("B4", "Bruno Costa"), ("C9", "Carla Dias")] {
+      expect send("operator", "REGISTER {name} {grower}") == "OK registered {name}"
+    }
+
+    refuse_improper_discards()
+    discard_a_waiting_lot()
+    refuse_the_discarded_lot()
+    finish_another_lot()
+
+    kill()
+    restart_with(["malaxer2"])
+    expect_replies("crusher", [
+      ("WHERE B4", "OK B4 discarded Bruno Costa"),
+      ("HANDOFF B4 crusher", "ERR discarded B4"),
+      ("HANDOFF C9 crusher", "OK granted C9 crusher"),
+    ])
+  })
+}
+
+fn refuse_improper_discards() {
+  for client in ["grower", "crusher", "malaxer", "malaxer2", "decanter"] {
+    for name in ["B4", "Z1"] { expect send(client, "DISCARD {name}") == "ERR not_allowed" }
+  }
+
+  for client in ["grower", "crusher", "operator"] {
+    for line in ["DISCARD", "DISCARD -", "DISCARD B4 moldy"] {
+      expect send(client, line) == "ERR bad_arguments"
+    }
+  }
+
+  expect_replies("operator", [
+    ("DISCARD Z1", "ERR unknown_lot Z1"),
+    ("DISCARD b4", "ERR unknown_lot b4"),
+    ("WHERE B4", "OK B4 waiting Bruno Costa"),
+  ])
+}
+
+fn discard_a_waiting_lot() {
+  for _ in 0..2 { discard("B4") }
+  expect_replies("operator", [
+    ("WHERE B4", "OK B4 discarded Bruno Costa"),
+    ("WHERE C9", "OK C9 waiting Carla Dias"),
+    ("REGISTER B4 Duarte Lima", "ERR exists B4 Bruno Costa"),
+  ])
+}
+
+fn refuse_the_discarded_lot() {
+  expect send("malaxer2", "HANDOFF B4 decanter") == "ERR discarded B4"
+  expect send("decanter", "CLEARED B4") == "ERR discarded B4"
+  expect_replies("crusher", [
+    ("HANDOFF B4 crusher", "ERR discarded B4"),
+    ("HANDOFF B4 malaxer2", "ERR discarded B4"),
+    ("HANDOFF B4 any", "ERR discarded B4"),
+    ("CLEARED B4", "ERR discarded B4"),
+    ("HANDOFF B4 malaxer3", "ERR bad_arguments"),
+    ("HANDOFF B4 decanter", "ERR not_allowed"),
+    ("HANDOFF A17 crusher", "OK granted A17 crusher"),
+    ("HANDOFF B4 crusher", "ERR discarded B4"),
+    ("HANDOFF C9 crusher", "ERR occupied crusher A17"),
+  ])
+}
+
+fn finish_another_lot() {
+  hand_off("crusher", "A17", "malaxer")
+  hand_off("malaxer", "A17", "decanter")
+  for station in ["crusher", "malaxer", "decanter"] { clear(station, "A17") }
+  expect_replies("operator", [
+    ("DISCARD A17", "ERR already_done A17"),
+    ("WHERE A17", "OK A17 done Ana Ruiz"),
+  ])
+}
+
+// The lot has been granted the first few machines of its route, and none has cleared it.
+test "a discarded lot occupies each of its machines until that station clears it" {
+  route: List<Str> = ["crusher", each("malaxer", "malaxer2"), "decanter"]
+  had = route.first_items(each(0..=3))
+  with_three_malaxers(() => {
+    for i, machine in had { hand_off(route[max(i - 1, 0)], "A17", machine) }
+    before = send("operator", "MACHINES")
+    discard("A17")
+    expect_no_handoff("A17")
+    power_loss()
+    restart_with(other_malaxers)
+    expect send("operator", "MACHINES") == before
+
+    for station in ["decanter", "malaxer10", "malaxer2", "malaxer", "crusher"] {
+      if had.has(station) {
+        expect send("operator", "MACHINES").contains(" {station}=A17")
+        clear(station, "A17")
+        expect send(station, "CLEARED A17") == "ERR already_cleared A17 {station}"
+      } else {
+        expect send(station, "CLEARED A17") == "ERR discarded A17"
+      }
+    }
+
+    expect_no_handoff("A17")
+    discard("A17")
+    expect send("grower", "WHERE A17") == "OK A17 discarded Ana Ruiz"
+    for i, machine in route { hand_off(route[max(i - 1, 0)], "B4", machine) }
+  })
+}
+
+fn expect_no_handoff(name: Str) {
+  for word in ["crusher", "any"] {
+    expect send("crusher", "HANDOFF {name} {word}") == "ERR discarded {name}"
+  }
+
+  for malaxer in ["malaxer"] + other_malaxers {
+    expect send("crusher", "HANDOFF {name} {malaxer}") == "ERR discarded {name}"
+    expect send(malaxer, "HANDOFF {name} decanter") == "ERR discarded {name}"
+  }
+}
+
+test "a discarded lot is in the next one's way, and a late confirmation of it frees nothing" {
+  with_server(() => {
+    register(["A", "B"])
+    bring_to_malaxer("A")
+    hand_off("crusher", "B", "crusher")
+    discard("A")
+    expect send("operator", "CLEARED A") == "ERR not_allowed"
+    expect send("crusher", "CLEARED A") == "ERR already_cleared A crusher"
+    expect send("crusher", "HANDOFF B any") == "ERR occupied malaxer A"
+
+    clear("malaxer", "A")
+    hand_off("crusher", "B", "malaxer")
+    expect send("malaxer", "CLEARED A") == "ERR already_cleared A malaxer"
+    expect send("grower", "MACHINES") == "OK crusher=B malaxer=B decanter=-"
+  })
+}
+
 // ## Signing in
 
 test "only the operator registers lots" {

@@ -60,7 +60,7 @@ pub Mill is saved_state.Stored {
     proved require kept_closing
 
     kept_exit = tx.keeps_rule(
-      "a machine stays occupied until its lot has moved on",
+      "a machine stays occupied until its lot has moved on or been discarded",
       custody.occupants_stay_until_gone(before, after),
     )
     proved require kept_exit
@@ -86,6 +86,7 @@ pub type Command =
   | hand_off(name: LotName, machine: Machine)
   | hand_off_to_any(name: LotName)  // The server chooses a malaxer.
   | confirm_cleared(name: LotName)
+  | discard(name: LotName)
   | close(Malaxer)
   | open(Malaxer)
 
@@ -94,6 +95,7 @@ pub type Outcome =
   | registered(name: LotName)
   | granted(name: LotName, machine: Machine)
   | cleared(name: LotName)
+  | discarded(name: LotName)
   | closed(Malaxer)
   | opened(Malaxer)
 
@@ -101,6 +103,8 @@ pub type Refusal =
   | not_allowed                            // The client's role may not ask for that.
   | exists(name: LotName, grower: Grower)  // That name has been given to this grower's lot.
   | unknown_lot(name: LotName)
+  | discarded(name: LotName)
+  | already_done(name: LotName)  // It's too late to discard the lot.
   | wrong_malaxer(name: LotName, granted: Malaxer)
   | too_early(name: LotName, lot: Lot)  // The lot has to go further first.
   | already_granted(name: LotName, machine: Machine)  // The lot is in that machine now.
@@ -257,6 +261,7 @@ pub fn Mill.apply(edit self, role: Role, command: Command, malaxers: [Malaxer]) 
     :hand_off(name, machine) => @hand_off(role, name, machine)
     :hand_off_to_any(name) => @hand_off(role, name, :malaxer(@choose_malaxer(role, name, malaxers)))
     :confirm_cleared(name) => @confirm_cleared(role, name)
+    :discard(name) => @discard(role, name)
     :close(which) => @close(role, which)
     :open(which) => @open(role, which)
   }
@@ -272,6 +277,7 @@ fn Mill.register(edit self, role: Role, name: LotName, grower: Grower) -> Outcom
 fn Mill.hand_off(edit self, role: Role, name: LotName, machine: Machine) -> Outcome {
   if not roles.may_request(role, machine) { fail Refusal.not_allowed }
   lot = @lot(name)
+  if lot.is_discarded { fail Refusal.discarded(name) }
   check_malaxer(name, lot, machine)
   if role is :station(sender) { check_malaxer(name, lot, sender) }
   if lot.stage == machine.stage() { fail Refusal.already_granted(name, machine) }
@@ -291,6 +297,7 @@ fn Mill.hand_off(edit self, role: Role, name: LotName, machine: Machine) -> Outc
 fn Mill.choose_malaxer(self, role: Role, name: LotName, malaxers: [Malaxer]) -> Malaxer {
   if role is not :station(:crusher) { fail Refusal.not_allowed }
   lot = @lot(name)
+  if lot.is_discarded { fail Refusal.discarded(name) }
   if lot.granted_malaxer() is some(granted) { return granted }
   if lot.stage is :waiting { fail Refusal.too_early(name, lot) }
 
@@ -309,22 +316,35 @@ fn check_malaxer(name: LotName, lot: Lot, machine: Machine) {
 }
 
 // A station confirms that a lot has cleared out of its own machine. The decanter has no machine to
-// hand a lot to, so its confirmation finishes the lot.
+// hand a lot to, so its confirmation finishes the lot. A discarded lot is dumped from where it is,
+// so it's neither handed on nor finished.
 fn Mill.confirm_cleared(edit self, role: Role, name: LotName) -> Outcome {
   :station(machine) = role else fail Refusal.not_allowed
   lot = @lot(name)
+  if lot.is_discarded and not lot.was_granted(machine) { fail Refusal.discarded(name) }
   check_malaxer(name, lot, machine)
   if not lot.has_reached(machine.stage()) { fail Refusal.too_early(name, lot) }
   if @occupant(machine) != name { fail Refusal.already_cleared(name, machine) }
 
-  if machine is :decanter {
-    @lots.put(name, Lot { ..lot, stage: :done })
-  } else if lot.stage == machine.stage() {
-    fail Refusal.not_handed_off(name, machine)
+  if not lot.is_discarded {
+    if machine is :decanter {
+      @lots.put(name, Lot { ..lot, stage: :done })
+    } else if lot.stage == machine.stage() {
+      fail Refusal.not_handed_off(name, machine)
+    }
   }
 
   @set_occupant(machine, none)
   :cleared(name)
+}
+
+// This frees no machine, since only its station can tell when the lot has been emptied out.
+fn Mill.discard(edit self, role: Role, name: LotName) -> Outcome {
+  if role is not :operator { fail Refusal.not_allowed }
+  lot = @lot(name)
+  if lot.stage is :done { fail Refusal.already_done(name) }
+  @lots.put(name, Lot { ..lot, is_discarded: true })
+  :discarded(name)
 }
 
 fn Mill.close(edit self, role: Role, malaxer: Malaxer) -> Outcome {

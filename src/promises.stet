@@ -38,6 +38,10 @@ pub spec fn malaxer_of(state: Mill, name: LotName) -> Malaxer? {
   if lot.stage is :malaxer | :decanter | :done { lot.malaxer } else { none }
 }
 
+pub spec fn is_discarded(state: Mill, name: LotName) -> Bool {
+  state.lots.row(name) is some(lot) and lot.is_discarded
+}
+
 // What replies call the lot's stage.
 pub spec fn stage_word(lot: Lot) -> Str {
   match lot.stage {
@@ -88,6 +92,8 @@ spec fn is_first_in_the_way(state: Mill, malaxers: [Malaxer], named: Malaxer) ->
 pub spec fn is_proper(state: Mill, role: Role, command: Command, malaxers: [Malaxer]) -> Bool {
   match command {
     :register(name, _) => role is :operator and state.lots.row(name) is none
+    :discard(name) => role is :operator
+      and stage_of(state, name) is some(:waiting | :crusher | :malaxer | :decanter)
     :close(_) | :open(_) => role is :operator
     :hand_off(name, machine) => is_due(state, role, name, machine) and can_take(state, machine)
     :hand_off_to_any(name) => stage_of(state, name) is some(:crusher)
@@ -110,6 +116,7 @@ pub spec fn is_carried_out(state: Mill, role: Role, command: Command, outcome: O
     :registered(name) => command is :register(asked, grower)
       and asked == name
       and state.lots.row(name) == Lot { grower, stage: :waiting }
+    :discarded(name) => command == :discard(name) and is_discarded(state, name)
     :closed(which) => command == :close(which) and state.is_closed(which)
     :opened(which) => command == :open(which) and not state.is_closed(which)
     :granted(name, machine) => asks_for(command, name, machine)
@@ -142,10 +149,21 @@ pub spec fn was_cleared(state: Mill, name: LotName, machine: Machine) -> Bool {
 // README.md's column "Who may send it".
 spec fn may_send(role: Role, command: Command) -> Bool {
   match command {
-    :register(_, _) | :close(_) | :open(_) => role is :operator
+    :register(_, _) | :discard(_) | :close(_) | :open(_) => role is :operator
     :hand_off(_, :crusher | :malaxer(_)) | :hand_off_to_any(_) => role is :station(:crusher)
     :hand_off(_, :decanter) => role is :station(:malaxer(_))
     :confirm_cleared(_) => role is :station(_)
+  }
+}
+
+// The discarded lot that a request would hand off, or that's confirmed by a station that never had
+// it.
+spec fn barred_lot(state: Mill, role: Role, command: Command) -> LotName? {
+  match (role, command) {
+    (_, :hand_off(name, _) | :hand_off_to_any(name)) if is_discarded(state, name) => name
+    (:station(machine), :confirm_cleared(name))
+      if is_discarded(state, name) and not was_granted(state, name, machine) => name
+    else => none
   }
 }
 
@@ -168,6 +186,7 @@ pub spec fn is_true_refusal(
   refusal: Refusal,
 ) -> Bool {
   if not may_send(role, command) { return refusal is :not_allowed }
+  if barred_lot(state, role, command) is some(name) { return refusal == :discarded(name) }
   if lot_and_malaxer(role, command) is some((name, which))
       and malaxer_of(state, name) is some(granted)
       and granted != which {
@@ -175,12 +194,14 @@ pub spec fn is_true_refusal(
   }
 
   match refusal {
-    :not_allowed | :wrong_malaxer(_, _) => false
+    :not_allowed | :discarded(_) | :wrong_malaxer(_, _) => false
+    :already_done(name) => command == :discard(name) and stage_of(state, name) is some(:done)
     :exists(name, grower) =>
       command is :register(asked, _) and asked == name and state.lots.row(name)?.grower == grower
     :unknown_lot(name) => (command is :hand_off(asked, _)
         | :hand_off_to_any(asked)
-        | :confirm_cleared(asked))
+        | :confirm_cleared(asked)
+        | :discard(asked))
       and asked == name
       and state.lots.row(name) is none
     :too_early(name, lot) => state.lots.row(name) == lot and is_early(state, role, command, name)
@@ -244,7 +265,7 @@ spec fn is_late(state: Mill, command: Command, name: LotName) -> Bool {
 // Whether the request is about this lot, which has to go further first.
 spec fn is_early(state: Mill, role: Role, command: Command, name: LotName) -> Bool {
   match command {
-    :register(_, _) | :close(_) | :open(_) | :hand_off(_, :crusher) => false
+    :register(_, _) | :discard(_) | :close(_) | :open(_) | :hand_off(_, :crusher) => false
     :hand_off(asked, :malaxer(_)) | :hand_off_to_any(asked) =>
       asked == name and not was_granted(state, name, :crusher)
     :hand_off(asked, :decanter) => asked == name and malaxer_of(state, name) is none

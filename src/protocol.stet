@@ -29,10 +29,13 @@ pub fn parse(line: [u8], malaxers: [Malaxer]) -> Request {
     ["HANDOFF", name, machine] =>
       :command(:hand_off(parse_lot_name(name), parse_machine(machine, malaxers)))
     ["CLEARED", name] => :command(:confirm_cleared(parse_lot_name(name)))
+    ["DISCARD", name] => :command(:discard(parse_lot_name(name)))
     ["CLOSE", machine] => :command(:close(parse_malaxer(machine, malaxers)))
     ["OPEN", machine] => :command(:open(parse_malaxer(machine, malaxers)))
-    ["WHERE" | "MACHINES" | "REGISTER" | "HANDOFF" | "CLEARED" | "CLOSE" | "OPEN", ..] =>
-      fail BadLine.bad_arguments
+    [
+      "WHERE" | "MACHINES" | "REGISTER" | "HANDOFF" | "CLEARED" | "DISCARD" | "CLOSE" | "OPEN",
+      ..,
+    ] => fail BadLine.bad_arguments
     else => fail BadLine.unknown_command
   }
 }
@@ -51,6 +54,7 @@ spec fn is_worded_as(request: Request, line: Str) -> Bool {
       words.size == 3 and words[0] == "HANDOFF" and words[1] == name and words[2] == "any"
     :command(:confirm_cleared(name)) =>
       words.size == 2 and words[0] == "CLEARED" and words[1] == name
+    :command(:discard(name)) => words.size == 2 and words[0] == "DISCARD" and words[1] == name
     :command(:close(which)) => words.size == 2 and words[0] == "CLOSE" and words[1] == which.name
     :command(:open(which)) => words.size == 2 and words[0] == "OPEN" and words[1] == which.name
   }
@@ -137,6 +141,7 @@ pub fn success_reply(outcome: Outcome) -> Text {
     :registered(name) => "OK registered {name}"
     :granted(name, machine) => "OK granted {name} {machine.name()}"
     :cleared(name) => "OK cleared {name}"
+    :discarded(name) => "OK discarded {name}"
     :closed(which) => "OK closed {which.name}"
     :opened(which) => "OK opened {which.name}"
   }
@@ -163,6 +168,8 @@ pub fn refusal_reply(refusal: Refusal) -> Text {
     :not_allowed => "ERR not_allowed"
     :exists(name, grower) => "ERR exists {name} {grower}"
     :unknown_lot(name) => "ERR unknown_lot {name}"
+    :discarded(name) => "ERR discarded {name}"
+    :already_done(name) => "ERR already_done {name}"
     :wrong_malaxer(name, granted) => "ERR wrong_malaxer {name} {granted.name}"
     :too_early(name, lot) => "ERR too_early {name} {lot.stage_name()}"
     :already_granted(name, machine) => "ERR already_granted {name} {machine.name()}"
