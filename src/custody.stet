@@ -41,6 +41,14 @@ pub fn lots_keep_their_malaxers(before: Mill, after: Mill) -> Bool {
   })
 }
 
+pub fn discards_are_final(before: Mill, after: Mill) -> Bool {
+  after.lots.all_changes(before.lots, (_, old_lot, new_lot) => {
+    if old_lot is some(was) and was.is_discarded { return new_lot == was }
+    lot = new_lot else return true
+    not lot.is_discarded or (old_lot?.stage == lot.stage and lot.stage is not :done)
+  })
+}
+
 pub fn lots_enter_empty_machines(before: Mill, after: Mill) -> Bool {
   after.lots.all_changes(before.lots, (name, old_lot, new_lot) => {
     lot = new_lot else return true
@@ -55,7 +63,7 @@ pub fn occupants_have_entered(before: Mill, after: Mill) -> Bool {
   holds_of_every_machine(machine => {
     name = after.occupant(machine) else return true
     before.occupant(machine) == name
-      or (after.lots.get(name) is some(lot) and machine_of(lot) == machine)
+      or (after.lots.get(name) is some(lot) and machine_of(lot) == machine and not lot.is_discarded)
   })
 }
 

@@ -41,6 +41,12 @@ pub Mill is saved_state.Stored {
     )
     proved require kept_malaxer
 
+    kept_discard = tx.keeps_rule(
+      "a lot is discarded where it is, before it's done, and never changes again",
+      custody.discards_are_final(before, after),
+    )
+    proved require kept_discard
+
     kept_entry = tx.keeps_rule(
       "a lot enters only an empty machine, and then occupies it",
       custody.lots_enter_empty_machines(before, after),

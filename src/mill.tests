@@ -75,3 +75,40 @@ test "a machine can't be freed while its lot is in it, or change its occupant" {
   expect not is_allowed(state => state.set_occupant(:malaxer(:malaxer), none))
   expect not is_allowed(state => state.set_occupant(:crusher, "B"))
 }
+
+fn Mill.mark_discarded(edit self, name: LotName) {
+  lot = @lots.get(name) else panic("the test has placed that lot")
+  @lots.put(name, Lot { ..lot, is_discarded: true })
+}
+
+test "a discard can't move its lot, free its machine or come once it's done" {
+  expect is_allowed(state => state.mark_discarded(each("A", "B")))
+  expect not is_allowed(state => {
+    state.admit("A", :decanter)
+    state.mark_discarded("A")
+  })
+
+  expect not is_allowed(state => {
+    state.mark_discarded("A")
+    state.set_occupant(:malaxer(:malaxer), none)
+  })
+
+  var before = Mill {}
+  before.place("A", :done)
+  expect not is_allowed_in(before, state => state.mark_discarded("A"))
+}
+
+test "a discarded lot can be cleared, but can't come back, be done or fill a machine again" {
+  var before = Mill { decanter: "A" }
+  before.place("A", :decanter)
+  before.mark_discarded("A")
+  expect is_allowed_in(before, state => state.set_occupant(:decanter, none))
+  expect not is_allowed_in(before, state => state.place("A", :decanter))
+  expect not is_allowed_in(before, state => {
+    state.place("A", :done)
+    state.mark_discarded("A")
+  })
+
+  before.set_occupant(:decanter, none)
+  expect not is_allowed_in(before, state => state.set_occupant(:decanter, "A"))
+}
