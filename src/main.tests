@@ -1642,19 +1642,30 @@ test "the server agrees with a plain model, from registration until every lot is
 // The same for a row of malaxers, which are also closed, opened and left out of TOKENS.
 test "the server agrees with a plain model when the mill has several malaxers" {
   set_time_limit(120s)
-  var rng = random.new(each(0..6))
+  compare_with_model(seed: each(0..6), has_discards: false)
+}
+
+// This also shows that a discarded lot can't keep a machine from the others for ever.
+test "the server agrees with a plain model when lots are discarded along the way" {
+  set_time_limit(120s)
+  compare_with_model(seed: each(0..12), has_discards: true)
+}
+
+fn compare_with_model(seed: Int, has_discards: Bool) {
+  var rng = random.new(seed)
   row: List<Str> = ["malaxer", "malaxer2", "malaxer10"]
   names: List<Str> = ["A17", "B4", "C9", "D", "E"]
   var model = Model { malaxers: row.map(it => "{it}") }
   model.growers =
     Map.of_pairs([("A17", "Ana Ruiz"), ("B4", "Grower of B4"), ("C9", "Grower of C9")])
   with_three_malaxers(() => {
-    while not names.all(name => model.respond("grower", "WHERE {name}").contains(" done ")) {
+    while not model.has_finished(names) {
       (name, malaxer) = (names[rng.below(names.size)], row[rng.below(row.size)])
-      requests = requests_for(name, "Ana", malaxer) + [
+      var requests = requests_for(name, "Ana", malaxer) + [
         ("crusher", "HANDOFF {name} any"),
         ("operator", "{if rng.below(3) == 0 { "CLOSE" } else { "OPEN" }} {malaxer}"),
       ]
+      if has_discards and rng.below(6) == 0 { requests.push(("operator", "DISCARD {name}")) }
       (proper_role, line) = requests[rng.below(requests.size)]
       roles = role_names.map(it => "{it}") + model.malaxers[1..]
       role = if rng.below(5) == 0 or not roles.has(proper_role) {

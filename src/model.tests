@@ -8,6 +8,7 @@ pub data Model {
   growers: Map<Text, Text> = Map(),
   granted: List<(Text, Text)> = [],
   cleared: List<(Text, Text)> = [],
+  discarded: List<Text> = [],
 }
 
 // Returns the reply to a well-formed line from a client with this role.
@@ -19,6 +20,7 @@ pub fn Model.respond(edit self, role: Str, line: Str) -> Text {
     ["CLOSE", machine] => @set_closed(role, machine, true)
     ["OPEN", machine] => @set_closed(role, machine, false)
     ["CLEARED", name] => @clear(role, name)
+    ["DISCARD", name] => @discard(role, name)
     ["WHERE", name] => {
       grower = @growers.get(name) else return "ERR unknown_lot {name}"
       "OK {name} {@stage(name)} {grower}"
@@ -59,6 +61,7 @@ fn has_visit(visits: [(Text, Text)], name: Str, machine: Str) -> Bool {
 }
 
 fn Model.stage(self, name: Str) -> Text {
+  if @discarded.any(it => it == name) { return "discarded" }
   if has_visit(@cleared, name, "decanter") { return "done" }
   latest = @granted.last_where(visit => visit.0 == name) else return "waiting"
   latest.1
@@ -82,6 +85,7 @@ fn Model.hand_off(edit self, role: Str, name: Str, machine: Str) -> Text {
   is_allowed = if machine == "decanter" { is_malaxer(role) } else { role == "crusher" }
   if not is_allowed { return "ERR not_allowed" }
   if not @growers.has(name) { return "ERR unknown_lot {name}" }
+  if @stage(name) == "discarded" { return "ERR discarded {name}" }
   if @malaxer_of(name) is some(own) and [role, machine].any(it => is_malaxer(it) and it != own) {
     return "ERR wrong_malaxer {name} {own}"
   }
@@ -100,6 +104,7 @@ fn Model.hand_off_to_any(edit self, role: Str, name: Str) -> Text {
   if role != "crusher" { return "ERR not_allowed" }
   if not @growers.has(name) { return "ERR unknown_lot {name}" }
   stage = @stage(name)
+  if stage == "discarded" { return "ERR discarded {name}" }
   if stage == "waiting" { return "ERR too_early {name} waiting" }
   if is_malaxer(stage) { return "ERR already_granted {name} {stage}" }
   if stage != "crusher" { return "ERR moved_on {name} {stage}" }
@@ -117,6 +122,19 @@ fn Model.hand_off_to_any(edit self, role: Str, name: Str) -> Text {
   refusals.first() else "ERR closed any"
 }
 
+fn Model.discard(edit self, role: Str, name: Str) -> Text {
+  if role != "operator" { return "ERR not_allowed" }
+  if not @growers.has(name) { return "ERR unknown_lot {name}" }
+  if @stage(name) == "done" { return "ERR already_done {name}" }
+  @discarded.push(name)
+  "OK discarded {name}"
+}
+
+// Whether each of these lots is done or discarded, and every machine has been cleared.
+pub fn Model.has_finished(self, names: [Str]) -> Bool {
+  names.all(name => @stage(name) is "done" | "discarded") and @granted.all(it => @cleared.has(it))
+}
+
 fn Model.set_closed(edit self, role: Str, machine: Str, is_closed: Bool) -> Text {
   if not @malaxers.has(machine) { return "ERR bad_arguments" }
   if role != "operator" { return "ERR not_allowed" }
@@ -129,6 +147,10 @@ fn Model.set_closed(edit self, role: Str, machine: Str, is_closed: Bool) -> Text
 fn Model.clear(edit self, station: Str, name: Str) -> Text {
   if not @machines().has(station) { return "ERR not_allowed" }
   if not @growers.has(name) { return "ERR unknown_lot {name}" }
+  if @stage(name) == "discarded" and not has_visit(@granted, name, station) {
+    return "ERR discarded {name}"
+  }
+
   if @malaxer_of(name) is some(own) and is_malaxer(station) and station != own {
     return "ERR wrong_malaxer {name} {own}"
   }
