@@ -889,6 +889,68 @@ test "a discarded lot is in the next one's way, and a late confirmation of it fr
   })
 }
 
+test "a start can't leave out a malaxer that a discarded lot still occupies" {
+  with_three_malaxers(() => {
+    bring_to_malaxer("A17", "malaxer2")
+    discard("A17")
+    kill()
+    since = checkpoint()
+    restart([tokens_for(role_names)])
+    expect since.exit_codes() == [2]
+    expect since.was_logged("A17 still occupies malaxer2")
+  })
+}
+
+test "whatever fails, a discard that races with a handoff is kept, and so is a grant" {
+  with_server(() => {
+    register(["A"])
+    requests: List<(Str, Str)> = [("operator", "DISCARD A"), ("crusher", "HANDOFF A crusher")]
+    replies = simulate(() => tasks.map(requests, ((client, line)) => send(client, line)))
+
+    interrupt(:power_cut)
+    machines = send("operator", "MACHINES")
+    if replies[1] == "OK granted A crusher" { expect machines.contains(" crusher=A ") }
+    if replies[1] == "ERR discarded A" { expect machines.contains(" crusher=- ") }
+    if replies[0] == "OK discarded A" or replies[1] == "ERR discarded A" {
+      expect send("operator", "WHERE A") == "OK A discarded Grower of A"
+    }
+  })
+}
+
+test "when a discard races with the decanter's confirmation, the lot is done or discarded" {
+  with_server(() => {
+    register(["A"])
+    bring_to_malaxer("A")
+    hand_off("malaxer", "A", "decanter")
+    requests: List<(Str, Str)> = [("operator", "DISCARD A"), ("decanter", "CLEARED A")]
+    replies = simulate(only: [], () => tasks.map(requests, ((client, line)) => send(client, line)))
+
+    expect replies[1] == "OK cleared A"
+    expect send("grower", "MACHINES") == "OK crusher=- malaxer=A decanter=-"
+    if replies[0] == "OK discarded A" {
+      expect send("grower", "WHERE A") == "OK A discarded Grower of A"
+    } else {
+      expect replies[0] == "ERR already_done A"
+      expect send("grower", "WHERE A") == "OK A done Grower of A"
+    }
+  })
+}
+
+// The repeat has nothing of its own to save.
+test "nobody is told of a discard that a power cut could still undo" {
+  with_server(() => {
+    register(["A"])
+    sign_in("retry", "operator")
+    set_disk_fault(:slow(5s))
+    for client in ["operator", "retry"] {
+      expect write_bytes(client, "DISCARD A\n", 1s).bytes() == ""
+    }
+
+    expect write_bytes("crusher", "HANDOFF A crusher\n", 1s).bytes() == ""
+    expect send("grower", "WHERE A") == "OK A waiting Grower of A"
+  })
+}
+
 // ## Signing in
 
 test "only the operator registers lots" {
