@@ -455,14 +455,15 @@ test "a start can't leave out a malaxer until its station has cleared it" {
 const old_records = embed "../test/one-malaxer-records/"
 const old_journal_size = 69_632
 
+fn restore_file(name: Str, bytes: [u8]) {
+  var contents = copy bytes
+  if name == "state.1" { contents.grow_to(old_journal_size, 0) }
+  write_file("records/{name}", contents)
+}
+
 test "in records from before there were several malaxers, a lot was granted number 1" {
   with_no_server(() => {
-    for (name, bytes) in old_records {
-      var contents = copy bytes
-      if name == "state.1" { contents.grow_to(old_journal_size, 0) }
-      write_file("records/{name}", contents)
-    }
-
+    for (name, bytes) in old_records { restore_file(name, bytes) }
     restart([tokens_for(role_names + ["malaxer2"])])
     connect_roles()
     sign_in("malaxer2", "malaxer2")
@@ -948,6 +949,31 @@ test "nobody is told of a discard that a power cut could still undo" {
 
     expect write_bytes("crusher", "HANDOFF A crusher\n", 1s).bytes() == ""
     expect send("grower", "WHERE A") == "OK A waiting Grower of A"
+  })
+}
+
+// The last build that couldn't discard wrote these, and they're cut like `old_records`. A17 is
+// done, B4 is in malaxer2 and hasn't cleared the crusher, and C9 is waiting.
+const pre_discard_records = embed "../test/pre-discard-records/"
+
+test "records from before lots could be discarded open as they are, and their lots can be" {
+  with_no_server(() => {
+    for (name, bytes) in pre_discard_records { restore_file(name, bytes) }
+    restart([tokens_for(role_names + ["malaxer2"])])
+    connect_roles()
+    sign_in("malaxer2", "malaxer2")
+    expect_replies("operator", [
+      ("MACHINES", "OK crusher=B4 malaxer=- malaxer2=B4 decanter=- closed=malaxer"),
+      ("WHERE B4", "OK B4 malaxer2 Bruno Costa"),
+      ("DISCARD A17", "ERR already_done A17"),
+      ("DISCARD B4", "OK discarded B4"),
+    ])
+
+    power_loss()
+    restart_with(["malaxer2"])
+    expect send("grower", "WHERE B4") == "OK B4 discarded Bruno Costa"
+    for station in ["crusher", "malaxer2"] { clear(station, "B4") }
+    bring_to_malaxer("C9", "malaxer2")
   })
 }
 
