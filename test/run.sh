@@ -1,7 +1,7 @@
 #!/bin/bash
 # Runs the built server over real sockets: a first start, a race of many clients, a kill, the largest
-# request, a season of lots, the records' permissions, a full server, floods and a mill with twelve
-# malaxers. The test runner sets PROGRAM and PORT, and LOTS can make the season longer.
+# request, a season of lots, discards, the records' permissions, a full server, floods and a mill with
+# twelve malaxers. The test runner sets PROGRAM and PORT, and LOTS can make the season longer.
 set -e
 umask 000  # so that it's the server that keeps its records private
 trap 'kill "$pid" 2> /dev/null || true' EXIT
@@ -168,6 +168,28 @@ done
 expect_reply "WHERE $name" "OK $name done $grower"
 expect_reply MACHINES "OK crusher=- malaxer=- decanter=-"
 
+# As many lots are discarded from the crusher, each by the longest line, and stay so after a kill.
+for i in $(seq "$lots"); do
+  printf -v name 'moldy-%058d' "$i"
+  printf -v request '%-1024s' "DISCARD $name"
+  client=$operator
+  expect_reply "REGISTER $name $grower" "OK registered $name"
+  client=$crusher
+  expect_reply "HANDOFF $name crusher" "OK granted $name crusher"
+  client=$operator
+  expect_reply "$request" "OK discarded $name"
+  client=$crusher
+  expect_reply MACHINES "OK crusher=$name malaxer=- decanter=-"
+  expect_reply "CLEARED $name" "OK cleared $name"
+done
+kill_server
+hang_up $operator $crusher $malaxer $decanter
+start_server
+sign_in_all
+client=$crusher
+expect_reply "WHERE $name" "OK $name discarded $grower"
+expect_reply "HANDOFF $name malaxer" "ERR discarded $name"
+
 # A short name with the longest grower gets the most reply for the least request, for the floods below.
 client=$operator
 expect_reply "REGISTER A $grower" "OK registered A"
@@ -228,6 +250,7 @@ survive_flood "WHERE A"
 survive_flood "WHERE nobody"
 survive_flood MACHINES
 survive_flood "CLEARED A"
+survive_flood "DISCARD A"
 survive_flood WHERE
 survive_flood "REGISTER A$(printf ' a%.0s' $(seq 507))"
 
