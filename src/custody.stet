@@ -87,10 +87,13 @@ pub fn occupants_stay_until_gone(before: Mill, after: Mill) -> Bool {
 
 // ## What holds of the whole mill
 
-// A machine that has a lot in it never looks empty, and names that very lot.
+// A machine that has a lot in it never looks empty, and names that very lot. A discarded lot
+// stays at its stage after it's emptied out, so `Mill.apply` claims this of it by what was cleared.
 pub spec fn tracks_every_batch(state: Mill) -> Bool {
   every name: LotName {
-    if state.lots.row(name) is some(lot) and machine_of(lot) is some(machine) {
+    if state.lots.row(name) is some(lot)
+        and not lot.is_discarded
+        and machine_of(lot) is some(machine) {
       state.occupant(machine) == name
     }
   }
@@ -118,9 +121,10 @@ pub spec fn lists_every_occupied(state: Mill, malaxers: [Malaxer]) -> Bool {
   }
 }
 
-// Two growers' olives are never in one machine.
+// Two lots are never at work in one machine.
 pub proof fn batches_never_mix(state: Mill, first: LotName, second: LotName) {
   require tracks_every_batch(state)
+  require not promises.is_discarded(state, first), not promises.is_discarded(state, second)
   require state.lots.row(first)?.stage is some(:crusher | :malaxer | :decanter)
   require state.lots.row(first)?.stage == state.lots.row(second)?.stage
   require if state.lots.row(first)?.stage is some(:malaxer) {

@@ -166,12 +166,35 @@ pub fn Mill.apply(edit self, role: Role, command: Command, malaxers: [Malaxer]) 
   }
 
   // A lot moves one stage at a time, and only when the right station asks about that very lot. So
-  // it isn't done without a word from the decanter.
+  // it isn't done without a word from the decanter. Only the operator's request about it discards
+  // it.
   claim every name: LotName {
     if (old @lots).row(name) is some(was) and @lots.row(name) != was {
       @lots.row(name) is some(lot)
         and lot.grower == was.grower
         and promises.asks_to_move(role, command, name, was, lot)
+    }
+  }
+
+  // A lot is discarded where it is, and not once it's done. From then on it never changes, and is
+  // never granted a machine.
+  claim every name: LotName {
+    if (old @lots).row(name) is some(was) and @lots.row(name) is some(lot) {
+      if was.is_discarded {
+        lot == was and not (succeeds and result is :granted(granted, _) and granted == name)
+      } else if lot.is_discarded {
+        lot.stage == was.stage and lot.stage is not :done
+      }
+    }
+  }
+
+  // Good fruit never follows moldy fruit into a machine that hasn't been emptied. A machine is
+  // granted only once its station has confirmed every lot that it ever had, discarded or not.
+  claim every earlier: LotName {
+    if succeeds
+        and result is :granted(_, machine)
+        and promises.was_granted(old self, earlier, machine) {
+      promises.was_cleared(old self, earlier, machine)
     }
   }
 

@@ -20,6 +20,7 @@ pub spec fn names_only(command: Command, malaxers: [Malaxer]) -> Bool {
 
 // Whether this is the one request that takes the lot from how it `was` to how it is `now`.
 pub spec fn asks_to_move(role: Role, command: Command, name: LotName, was: Lot, now: Lot) -> Bool {
+  if now.is_discarded { return role is :operator and command == :discard(name) }
   match (was.stage, now.stage) {
     (:waiting, :crusher) => role is :station(:crusher) and command == :hand_off(name, :crusher)
     (:crusher, :malaxer) =>
@@ -44,14 +45,16 @@ pub spec fn is_discarded(state: Mill, name: LotName) -> Bool {
 
 // What replies call the lot's stage.
 pub spec fn stage_word(lot: Lot) -> Str {
+  if lot.is_discarded { return "discarded" }
   match lot.stage {
     :malaxer => lot.malaxer.name
     else => lot.stage.name
   }
 }
 
-// A lot that has moved on isn't in the machine, even if it still occupies it.
+// A lot that has moved on or been discarded isn't at work in the machine, even if it occupies it.
 pub spec fn is_in_machine(state: Mill, name: LotName, machine: Machine) -> Bool {
+  if is_discarded(state, name) { return false }
   stage = stage_of(state, name)
   match machine {
     :crusher => stage is some(:crusher)
@@ -62,6 +65,7 @@ pub spec fn is_in_machine(state: Mill, name: LotName, machine: Machine) -> Bool 
 
 // Whether the lot is next for this machine, and the right station is asking.
 pub spec fn is_due(state: Mill, role: Role, name: LotName, machine: Machine) -> Bool {
+  if is_discarded(state, name) { return false }
   stage = stage_of(state, name)
   match machine {
     :crusher => role is :station(:crusher) and stage is some(:waiting)
@@ -88,7 +92,7 @@ spec fn is_first_in_the_way(state: Mill, malaxers: [Malaxer], named: Malaxer) ->
 }
 
 // Whether a request should be accepted. A station can confirm just the lot that occupies its
-// machine, once that lot has been handed on. The decanter has no machine to hand a lot to.
+// machine, once that lot has been handed on or discarded. The decanter has nowhere to hand one.
 pub spec fn is_proper(state: Mill, role: Role, command: Command, malaxers: [Malaxer]) -> Bool {
   match command {
     :register(name, _) => role is :operator and state.lots.row(name) is none
@@ -97,8 +101,12 @@ pub spec fn is_proper(state: Mill, role: Role, command: Command, malaxers: [Mala
     :close(_) | :open(_) => role is :operator
     :hand_off(name, machine) => is_due(state, role, name, machine) and can_take(state, machine)
     :hand_off_to_any(name) => stage_of(state, name) is some(:crusher)
+      and not is_discarded(state, name)
       and role is :station(:crusher)
       and any which in malaxers { can_take(state, :malaxer(which)) }
+    :confirm_cleared(name) if is_discarded(state, name) => role is :station(machine)
+      and state.occupant(machine) == name
+      and was_granted(state, name, machine)
     :confirm_cleared(name) => role is :station(machine)
       and state.occupant(machine) == name
       and match machine {
@@ -125,7 +133,9 @@ pub spec fn is_carried_out(state: Mill, role: Role, command: Command, outcome: O
     :cleared(name) => command == :confirm_cleared(name)
       and role is :station(machine)
       and state.occupant(machine) is none
-      and (machine is not :decanter or stage_of(state, name) is some(:done))
+      and (machine is not :decanter
+        or stage_of(state, name) is some(:done)
+        or is_discarded(state, name))
   }
 }
 

@@ -155,10 +155,13 @@ pub fn refusal_reply(refusal: Refusal) -> Text {
     :already_granted(name, machine) => result == "ERR already_granted {name} {machine.name()}"
     :moved_on(name, lot) => result == "ERR moved_on {name} {promises.stage_word(lot)}"
     :wrong_malaxer(name, granted) => result == "ERR wrong_malaxer {name} {granted.name}"
+    :discarded(name) => result == "ERR discarded {name}"
+    :already_done(name) => result == "ERR already_done {name}"
     :already_cleared(name, machine) => result == "ERR already_cleared {name} {machine.name()}"
     else => not result.starts_with("ERR exists")
       and not result.starts_with("ERR already")
       and not result.starts_with("ERR moved_on")
+      and not result.starts_with("ERR discarded")
   }
 
   // The refusal names the lot in the way.
