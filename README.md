@@ -79,6 +79,30 @@ On a new connection, the example above goes on:
 - **Records from before there were several open as they are.** Their lots that got past the crusher
   were granted `malaxer`. That older build won't start on records in which a lot has had another.
 
+## Discarding a lot
+The operator can discard any lot that isn't done. Here B4, which is in malaxer3 and hasn't cleared the
+crusher, turns out to be moldy:
+
+    ask AUTH "$(cat operator.token)"  # OK operator
+    ask DISCARD B4                    # OK discarded B4
+    ask WHERE B4                      # OK B4 discarded Bruno Costa
+    ask MACHINES  # OK crusher=B4 malaxer=A17 malaxer2=- malaxer3=B4 decanter=- closed=malaxer2
+    ask AUTH "$(cat malaxer3.token)"  # OK malaxer3
+    ask HANDOFF B4 decanter           # ERR discarded B4
+    ask CLEARED B4                    # OK cleared B4
+    ask AUTH "$(cat crusher.token)"   # OK crusher
+    ask CLEARED B4                    # OK cleared B4
+    ask MACHINES  # OK crusher=- malaxer=A17 malaxer2=- malaxer3=- decanter=- closed=malaxer2
+
+- **It can't be undone,** so check the name. The lot is never granted a machine again, never shows as
+  `done`, and keeps its name.
+- **It frees no machine.** Each station whose machine the lot occupies empties it, and sends `CLEARED`
+  with no handoff. Until then the lot is in the next one's way. A waiting lot needs nothing more.
+- **Tell the stations yourself.** One that was granted a handoff before the discard may still pour, so
+  the receiving station should confirm only when its machine is empty and no more is coming.
+- **Records from before lots could be discarded open as they are.** That older build won't start on
+  records that have a discarded lot.
+
 ## What protects a role
 **Only that its token is secret and can't be guessed.** Whoever has a station's token can confirm
 that its machine is clear, from anywhere that reaches the server.
@@ -106,6 +130,7 @@ A request is one line of UTF-8 that ends in LF or CR LF, and gets one line in re
 | `HANDOFF lot any` | the crusher | `OK granted lot malaxer`, with the one that was chosen |
 | `HANDOFF lot decanter` | the lot's malaxer | `OK granted lot decanter` |
 | `CLEARED lot` | a station, about its own machine | `OK cleared lot` |
+| `DISCARD lot` | the operator | `OK discarded lot`, also for a repeat |
 | `CLOSE malaxer` | the operator | `OK closed malaxer`, also for a repeat |
 | `OPEN malaxer` | the operator | `OK opened malaxer`, also for a repeat |
 
@@ -116,19 +141,22 @@ A token is the rest of the line, so it may have spaces. A wrong or missing one g
 
 A lot's stages are `waiting`, `crusher`, its malaxer's name, `decanter` and `done`. It occupies a machine
 from its handoff until that station sends `CLEARED`, even if it has moved on. The crusher and the
-malaxers send that after they've handed the lot on, and the decanter's makes the lot `done`.
+malaxers send that after they've handed the lot on, and the decanter's makes the lot `done`. A
+discarded lot's stage is `discarded` for good, and its stations clear it without handing it on.
 
 | Refusal, which changes nothing | Meaning |
 |-|-|
 | `ERR occupied machine lot` | That lot is in the way. Ask again later. |
 | `ERR closed machine` | The handoff would be granted if that malaxer were open. `ERR closed any` says that none is. |
-| `ERR wrong_malaxer lot machine` | The lot was granted that malaxer, and the request is to or from another. Only the last three refusals here come before it. |
+| `ERR wrong_malaxer lot machine` | The lot was granted that malaxer, and the request is to or from another. Only the last four refusals here come before it. |
 | `ERR too_early lot stage` | The lot has only got as far as that stage. |
 | `ERR not_handed_off lot machine` | Hand the lot on before you clear it. |
 | `ERR already_granted lot machine` | The handoff is a repeat, and the lot is in that machine now. |
 | `ERR moved_on lot stage` | The lot has left that machine, and is at the stage that `WHERE` shows. |
 | `ERR already_cleared lot machine` | The confirmation is late or repeated. |
 | `ERR exists lot grower` | The name belongs to that grower's lot. |
+| `ERR already_done lot` | The lot is done, so it can't be discarded. |
+| `ERR discarded lot` | The lot was discarded, and this is a handoff of it, or a `CLEARED` from a station that never had it. Only the last two refusals here come before it. |
 | `ERR unknown_lot lot` | No lot has that name. |
 | `ERR not_allowed` | This connection's role may not send that. |
 | `ERR bad_arguments` | A word is missing, extra or malformed, or names a malaxer that's not in TOKENS. |
@@ -140,12 +168,14 @@ connections) and `ERR unconfirmed` (a save failed).
 After `ERR unconfirmed` or a lost reply, the command may or may not have been saved. Reconnect, sign
 in and send it again. That's always safe, except that a late `OPEN` or `CLOSE` undoes one that was sent
 in between. `already_cleared`, or `exists` with your grower, tells you that it was saved before.
-A handoff that was saved before gets one of two replies:
+A handoff that was saved before gets one of three replies:
 - **`already_granted` is as good as the `OK granted` that was lost.** The lot that you named is in
   that machine at that moment, so go on as you would have.
 - **`moved_on` means don't pour.** The lot that you named was granted that machine once, but has
   gone further since, and the machine may have another batch in it. If you still have the olives,
   the name is wrong: mistyped, or last season's.
+- **`discarded` means don't pour either.** It doesn't say whether the handoff was saved. If it was,
+  `MACHINES` shows the lot in that machine until its station clears it.
 
 **The server can't tell when one lot's name is typed for another's.** It answers about the lot that
 was named. So if A17 is in the crusher, a station that types A17 for A71 gets `already_granted`, and
@@ -156,12 +186,15 @@ The proofs assume that Stet's store, listener and token check work, and that the
 on the records that it last saved. They don't cover running out of memory or time.
 
 **Of every command** (src/mill.stet, with its terms in src/promises.stet and src/custody.stet):
-- Two lots are never in one machine, and a machine with a lot in it never looks empty.
+- Two lots are never in one machine, and a machine with a lot in it never looks empty. A discarded
+  lot counts until the station confirms it: a machine is granted only when its station has confirmed
+  every lot that it ever had.
 - Nothing fills a machine but a handoff of that very lot, which is granted only if it's empty.
 - Nothing frees a machine but its own station's confirmation about the lot that occupies it.
 - A lot that has been granted a malaxer keeps it, is never granted a second and never occupies two.
   Only that malaxer's station can send it to the decanter or clear it from a malaxer. A request to or
-  from another, by a role that may send it, gets `wrong_malaxer` with the one that was granted.
+  from another, by a role that may send it, gets `wrong_malaxer` with the one that was granted, unless
+  the lot is discarded.
 - No malaxer takes a lot while it's closed. Only the operator's request about that very one closes or
   opens it.
 - `any` grants the lowest-numbered of the mill's malaxers that's open and empty. If there's none, it
@@ -170,18 +203,22 @@ on the records that it last saved. They don't cover running out of memory or tim
 - Every lot starts as waiting, keeps its grower and is never removed. Only the operator registers one.
 - A lot moves one stage at a time, and only when the right station asks about that very lot. It's
   done only on the decanter's confirmation.
+- Only the operator's request about that very lot discards it, and never once it's done. It then stays
+  discarded, is never done and is never granted a machine. From a role that may send them, every handoff
+  of it gets `discarded`, and so does a confirmation from a station that never had it. Nothing else does.
 - Unless its save fails, every proper request is accepted and carried out: the operator's with a new
-  name or about a malaxer, the right station's for a lot's next machine when that's open and empty,
-  and a station's confirmation of its occupant once that has been handed on or is in the decanter.
-  All others are refused, and change nothing.
+  name, about a malaxer or to discard a lot that isn't done, the right station's for a lot's next
+  machine when that's open and empty, and a station's confirmation of its occupant once that has been
+  handed on, is in the decanter or is discarded. A discarded lot has no next machine. All others are
+  refused, and change nothing.
 - When the right station asks for a lot's next machine and it's occupied, the refusal has the lot
   that's in the way.
 - Each refusal is true, and is about the request that got it. From a role that may send them, and
-  unless it gets `wrong_malaxer`, a handoff gets `already_granted` exactly when the lot's stage is that
-  machine, and `moved_on`, with its stage, exactly when that's a later one. For `any`, that machine is
-  the lot's own malaxer. Either means that the lot was granted it before. A confirmation gets
-  `already_cleared` exactly when it was accepted before, and `exists` has the grower whose lot has
-  that name.
+  unless it gets `wrong_malaxer` or `discarded`, a handoff gets `already_granted` exactly when the
+  lot's stage is that machine, and `moved_on`, with its stage, exactly when that's a later one. For
+  `any`, that machine is the lot's own malaxer. Either means that the lot was granted it before. A
+  confirmation gets `already_cleared` exactly when it was accepted before, and `exists` has the grower
+  whose lot has that name.
 - When a handoff is granted or gets `already_granted`, that very lot is in that machine.
 
 **Of every connection** (src/main.stet, src/talk.stet, src/roles.stet and src/protocol.stet):
@@ -208,8 +245,8 @@ on the records that it last saved. They don't cover running out of memory or tim
 ## What's also checked as it runs
 Before a change is saved, the server checks that lots keep their growers, their malaxers and their
 order of stages, that a lot enters only an empty machine and never a closed one, that a new occupant is
-really in its machine, and that a machine is freed only after its lot has moved on. It's proved that no
-command fails these checks.
+really in its machine, that a discard is final, and that a machine is freed only after its lot has moved
+on or been discarded. It's proved that no command fails these checks.
 
 ## What's only tested
 - That racing requests take effect one at a time, which the store sees to, and that the store hands
@@ -218,9 +255,10 @@ command fails these checks.
   of a handoff that those could still undo.
 - That a well-formed line is understood and gets a reply, that a grower's name is read correctly, and
   the rest of the replies' wording, such as the machine in an `ERR occupied` or an `ERR closed`. The
-  server is compared with a plain model on requests in random order, with one malaxer and with several.
-- That records from the one-malaxer build open as they are, and that a malaxer stays closed through
-  restarts.
+  server is compared with a plain model on requests in random order: with one malaxer, with several,
+  and with discards. That a mill that discards nothing gets the replies it did before is tested that way.
+- That records from earlier builds open as they are, and that a malaxer stays closed and a lot stays
+  discarded through restarts.
 - Reading TOKENS, refusing to start with a token that's too short or can't be sent, comparing tokens,
   the limit on guesses and where there's none, and that no token is logged, saved or hinted at in a
   refusal. How long a refusal takes isn't tested.
