@@ -182,65 +182,84 @@ was named. So if A17 is in the crusher, a station that types A17 for A71 gets `a
 if A17 is waiting and the crusher is empty, it gets `OK granted`. Check the name against the load.
 
 ## What's proved
-The proofs assume that Stet's store, listener and token check work, and that the server is started
-on the records that it last saved. They don't cover running out of memory or time.
+All of these rules have the same limits:
+- **They're about the records, since the server can't see the machines.** If a station confirms a lot
+  that's still in its machine, or still to be poured into it, it's believed and the next lot is let in.
+- **They don't promise an answer.** They leave out a request that panics (stops on a bug), or runs out
+  of memory or time.
+- They assume that Stet's store, listener and token check work, and that the server is started on the
+  records that it last saved.
 
-**Of every command** (src/mill.stet, with its terms in src/promises.stet and src/custody.stet):
-- Two lots are never in one machine, and a machine with a lot in it never looks empty. A discarded
-  lot counts until the station confirms it: a machine is granted only when its station has confirmed
-  every lot that it ever had.
-- Nothing fills a machine but a handoff of that very lot, which is granted only if it's empty.
-- Nothing frees a machine but its own station's confirmation about the lot that occupies it.
-- A lot that has been granted a malaxer keeps it, is never granted a second and never occupies two.
-  Only that malaxer's station can send it to the decanter or clear it from a malaxer. A request to or
-  from another, by a role that may send it, gets `wrong_malaxer` with the one that was granted, unless
-  the lot is discarded.
-- No malaxer takes a lot while it's closed. Only the operator's request about that very one closes or
-  opens it.
-- `any` grants the lowest-numbered of the mill's malaxers that's open and empty. If there's none, it
-  names the lowest-numbered open one and its lot, or says that all are closed.
-- A malaxer that the mill doesn't list never becomes occupied.
-- Every lot starts as waiting, keeps its grower and is never removed. Only the operator registers one.
-- A lot moves one stage at a time, and only when the right station asks about that very lot. It's
-  done only on the decanter's confirmation.
-- Only the operator's request about that very lot discards it, and never once it's done. It then stays
-  discarded, is never done and is never granted a machine. From a role that may send them, every handoff
-  of it gets `discarded`, and so does a confirmation from a station that never had it. Nothing else does.
-- Unless its save fails, every proper request is accepted and carried out: the operator's with a new
-  name, about a malaxer or to discard a lot that isn't done, the right station's for a lot's next
-  machine when that's open and empty, and a station's confirmation of its occupant once that has been
-  handed on, is in the decanter or is discarded. A discarded lot has no next machine. All others are
-  refused, and change nothing.
-- When the right station asks for a lot's next machine and it's occupied, the refusal has the lot
-  that's in the way.
-- Each refusal is true, and is about the request that got it. From a role that may send them, and
-  unless it gets `wrong_malaxer` or `discarded`, a handoff gets `already_granted` exactly when the
-  lot's stage is that machine, and `moved_on`, with its stage, exactly when that's a later one. For
-  `any`, that machine is the lot's own malaxer. Either means that the lot was granted it before. A
-  confirmation gets `already_cleared` exactly when it was accepted before, and `exists` has the grower
-  whose lot has that name.
+To *confirm* a lot is to send `CLEARED` for it.
+
+**Machines and lots** (src/mill.stet, with its terms in src/promises.stet and src/custody.stet):
+- Two lots are never in one machine, and a machine with a lot in it never looks empty. A machine is
+  granted only when its station has confirmed every lot that it ever had, even a discarded one.
+- Only a lot's own handoff puts it in a machine, and only if that machine is empty.
+- Only a machine's own station frees it, by confirming the lot that occupies it.
 - When a handoff is granted or gets `already_granted`, that very lot is in that machine.
+- Only the operator registers a lot. It starts as waiting, keeps its grower and is never removed.
+- A lot moves one stage at a time, and only when the right station asks about that very lot. It's
+  done only when the decanter confirms it.
+- Only the operator discards a lot, only the one that was named, and never one that's done. It then
+  stays discarded, is never done and is never granted a machine.
 
-**Of every connection** (src/main.stet, src/talk.stet, src/roles.stet and src/protocol.stet):
+**Malaxers** (the same files):
+- A lot that has been granted a malaxer keeps it, is never granted a second and never occupies two.
+  Only that malaxer's station can send it to the decanter, or confirm that it has left the malaxer.
+- No malaxer takes a lot while it's closed. Only the operator closes or opens one, and only the one
+  that was named.
+- `any` grants the lowest-numbered malaxer that's open and empty. If there's none, the refusal names
+  the lowest-numbered open one and its lot, or says that all are closed.
+- A malaxer that `MACHINES` doesn't list never becomes occupied.
+
+**What's accepted** (the same files). These commands are carried out, unless their save fails. All
+others are refused, and change nothing.
+- The operator registers a new name, closes or opens a malaxer, or discards a lot that isn't done.
+- The right station asks for a lot's next machine, and that machine is open and empty. A discarded lot
+  has no next machine.
+- A station confirms the lot that occupies its machine, once that lot has been handed on or discarded.
+  The decanter has nowhere to hand a lot, so it just confirms the one that's in it.
+
+**Which refusal is given** (the same files). Each refusal of a command is true, and is about that
+command. A role that may not send it gets `not_allowed`. Otherwise these apply, in this order:
+- `discarded` is given for every handoff of a discarded lot, and for a confirmation of one from a
+  station that never had it. It's given for nothing else.
+- `wrong_malaxer` is given for a request to or from a malaxer other than the one that the lot was
+  granted, and names the granted one.
+- `already_granted` and `moved_on` are given exactly when the lot has been granted that machine
+  before: the first if it's still at that stage, and the second, with its stage, if it has gone
+  further. For `any`, that machine is the lot's own malaxer.
+- `already_cleared` is given exactly when that station has confirmed that lot before.
+- `exists` is given exactly when the name is taken, and has that lot's grower.
+- `occupied` is given when the right station asks for a lot's next machine and it's occupied, and
+  names the lot in the way.
+
+**Connections** (src/main.stet, src/talk.stet, src/roles.stet and src/protocol.stet):
 - Only a whole line from a client changes the records, so a dropped connection or a timeout can't.
-  The command has the lot and the machine that the line names, and names no malaxer that the mill
-  doesn't list.
-- A command runs with the role of its own connection's latest sign-in, or as a visitor's if there was
+  The command that's run has the lot and the machine that the line names. It can't name a malaxer
+  that `MACHINES` doesn't list.
+- A command runs with the role of its own connection's latest sign-in, or with no role if there was
   none. A client gets a role only if the token check says that the token it sent is that role's.
-- Every `AUTH` request goes to the token check. No line is run after a failed sign-in or save.
+- Every `AUTH` request goes to the token check. After a failed sign-in or save, that connection runs
+  no more lines.
 - A command gets its `OK` only after the store has reported it saved.
-- `WHERE` shows the lot's saved stage and grower, or `unknown_lot` if there's no such lot. `MACHINES`
-  shows each listed machine's saved occupant, a dash only for an empty one, and just the listed
-  malaxers that are closed.
-- `OK granted` and `ERR wrong_malaxer` name the lot and the machine that it was granted.
+
+**Replies** (src/talk.stet and src/protocol.stet). The rules above say what the server decides. This
+much of how it's worded is proved, and the rest is only tested:
+- `WHERE` shows the lot's saved stage and grower, or `unknown_lot` if there's no such lot.
+- `MACHINES` shows the saved occupant of each machine that it lists, and a dash only for an empty one.
+  After `closed=` come exactly the listed malaxers that are closed.
+- The reply to a granted handoff names the lot and the machine that it was granted. So does
+  `ERR wrong_malaxer`.
 - No refusal is worded as an `OK`, or as a repeat when it isn't one. `ERR occupied` ends with the lot
   in the way.
 
-**Of every start** (src/main.stet and src/records.stet):
-- A folder in which no records were found is opened only with `--new-mill`, and one in which some were
-  found only without it. Finding them is only tested.
-- The server serves only if every occupied malaxer is listed, and then uses that list for every request.
-  That the list comes from TOKENS, and is in number order, is only tested.
+**Starting** (src/main.stet and src/records.stet):
+- The server opens a folder in which it found no records only with `--new-mill`, and one in which it
+  found some only without that flag. Finding them is only tested.
+- The server serves only if its list of malaxers has every occupied one, and it uses that list for
+  every request. That the list comes from TOKENS, and is in number order, is only tested.
 
 ## What's also checked as it runs
 Before a change is saved, the server checks that lots keep their growers, their malaxers and their
@@ -253,10 +272,12 @@ on or been discarded. It's proved that no command fails these checks.
   a command's refusal back unchanged.
 - That whatever got an `OK` survives a crash, a power cut or a failing disk, and that nobody is told
   of a handoff that those could still undo.
-- That a well-formed line is understood and gets a reply, that a grower's name is read correctly, and
-  the rest of the replies' wording, such as the machine in an `ERR occupied` or an `ERR closed`. The
-  server is compared with a plain model on requests in random order: with one malaxer, with several,
-  and with discards. That a mill that discards nothing gets the replies it did before is tested that way.
+- That a well-formed line is understood and gets a reply, and that a command that was saved isn't
+  answered with an error such as `bad_arguments`.
+- That a grower's name is read correctly, and the rest of the replies' wording, such as `OK cleared`,
+  `OK discarded` and the machine in an `ERR occupied` or an `ERR closed`.
+- That the server agrees with a plain model on requests in random order: with one malaxer, with several,
+  and with discards. This also tests that a mill with no discards gets the replies it did before.
 - That records from earlier builds open as they are, and that a malaxer stays closed and a lot stays
   discarded through restarts.
 - Reading TOKENS, refusing to start with a token that's too short or can't be sent, comparing tokens,
@@ -266,5 +287,3 @@ on or been discarded. It's proved that no command fails these checks.
   records survive a kill or a power cut. The server can't tell another mill's records from yours.
 - The limits on a line's size and time, on silence and on connections, and the records' permissions.
 - That visitors who flood the server with requests can't use up its memory or cut off a station.
-
-The server can't see the machines. If a station confirms a batch that's still there, it's believed.
