@@ -753,8 +753,8 @@ fn discard(name: Str) {
   expect send("operator", "DISCARD {name}") == "OK discarded {name}"
 }
 
-// The ticket's cases 1 to 6, each of which goes on from the one before.
-test "a waiting lot is discarded, and the mill gets on with the others" {
+// Starts a new mill that also has malaxer2, with A17, B4 and C9 waiting.
+fn with_two_malaxers(scenario: fn()) {
   with_server(() => {
     send_sigterm()
     restart([tokens_for(role_names + ["malaxer2"])])
@@ -764,6 +764,13 @@ test "a waiting lot is discarded, and the mill gets on with the others" {
       expect send("operator", "REGISTER {name} {grower}") == "OK registered {name}"
     }
 
+    scenario()
+  })
+}
+
+// The ticket's cases 1 to 6, each of which goes on from the one before.
+test "a waiting lot is discarded, and the mill gets on with the others" {
+  with_two_malaxers(() => {
     refuse_improper_discards()
     discard_a_waiting_lot()
     refuse_the_discarded_lot()
@@ -972,6 +979,113 @@ test "records from before lots could be discarded open as they are, and their lo
     power_loss()
     restart_with(["malaxer2"])
     expect send("grower", "WHERE B4") == "OK B4 discarded Bruno Costa"
+    for station in ["crusher", "malaxer2"] { clear(station, "B4") }
+    bring_to_malaxer("C9", "malaxer2")
+  })
+}
+
+// ## Confirming in order
+
+// The ticket's cases, each of which goes on from the one before.
+test "a station's confirmation waits for the machine that feeds it" {
+  with_two_malaxers(() => {
+    confirm_too_soon()
+    confirm_in_order()
+    confirm_a_discarded_lot_too_soon()
+  })
+}
+
+fn confirm_too_soon() {
+  hand_off("crusher", "A17", "crusher")
+  hand_off("crusher", "A17", "malaxer")
+  expect_replies("malaxer", [
+    ("CLEARED A17", "ERR not_handed_off A17 malaxer"),
+    ("HANDOFF A17 decanter", "OK granted A17 decanter"),
+    ("CLEARED A17", "ERR still_in A17 crusher"),
+  ])
+
+  expect send("malaxer2", "CLEARED A17") == "ERR wrong_malaxer A17 malaxer"
+  expect_replies("decanter", [
+    ("CLEARED A17", "ERR still_in A17 malaxer"),
+    ("WHERE A17", "OK A17 decanter Ana Ruiz"),
+    ("MACHINES", "OK crusher=A17 malaxer=A17 malaxer2=- decanter=A17"),
+  ])
+}
+
+fn confirm_in_order() {
+  clear("crusher", "A17")
+  hand_off("crusher", "B4", "crusher")
+  expect send("decanter", "CLEARED A17") == "ERR still_in A17 malaxer"
+  for station in ["malaxer", "decanter"] { clear(station, "A17") }
+  expect_replies("decanter", [
+    ("CLEARED A17", "ERR already_cleared A17 decanter"),
+    ("WHERE A17", "OK A17 done Ana Ruiz"),
+  ])
+}
+
+fn confirm_a_discarded_lot_too_soon() {
+  hand_off("crusher", "B4", "malaxer2")
+  clear("crusher", "B4")
+  bring_to_malaxer("C9")
+  hand_off("malaxer2", "B4", "decanter")
+  discard("B4")
+  expect_decanter_to_wait_for_b4()
+
+  kill()
+  restart_with(["malaxer2"])
+  expect_decanter_to_wait_for_b4()
+}
+
+fn expect_decanter_to_wait_for_b4() {
+  expect send("decanter", "CLEARED B4") == "ERR still_in B4 malaxer2"
+  expect send("malaxer", "HANDOFF C9 decanter") == "ERR occupied decanter B4"
+}
+
+test "when a lot's confirmations race, no machine is freed ahead of the one that feeds it" {
+  with_server(() => {
+    register(["A"])
+    hand_off("crusher", "A", "crusher")
+    hand_off("crusher", "A", "malaxer")
+    hand_off("malaxer", "A", "decanter")
+    stations: List<Str> =
+      each(["crusher", "malaxer", "decanter"], ["decanter", "malaxer", "crusher"])
+    replies = simulate(only: [], () => tasks.map(stations, station => send(station, "CLEARED A")))
+
+    refusals = replies.filter(reply => reply != "OK cleared A").sorted()
+    machines = send("grower", "MACHINES")
+    if refusals.is_empty() {
+      expect machines == "OK crusher=- malaxer=- decanter=-"
+    } else if refusals == ["ERR still_in A malaxer"] {
+      expect machines == "OK crusher=- malaxer=- decanter=A"
+    } else {
+      expect refusals == ["ERR still_in A crusher", "ERR still_in A malaxer"]
+      expect machines == "OK crusher=- malaxer=A decanter=A"
+    }
+  })
+}
+
+// The last build that let a station confirm ahead of its feeder wrote these, and they're cut like
+// `old_records`. B4 is done, and still occupies the crusher and malaxer2.
+const early_confirmation_records = embed "../test/early-confirmation-records/"
+
+test "records in which the decanter confirmed early open as they are, and the rest go in order" {
+  with_no_server(() => {
+    for (name, bytes) in early_confirmation_records { restore_file(name, bytes) }
+
+    // A lot occupies its machines even when it's done.
+    since = checkpoint()
+    restart()
+    expect since.exit_codes() == [2]
+    expect since.was_logged("B4 still occupies malaxer2")
+
+    restart([tokens_for(role_names + ["malaxer2"])])
+    connect_roles()
+    sign_in("malaxer2", "malaxer2")
+    register(["C9"])
+    expect send("crusher", "HANDOFF C9 crusher") == "ERR occupied crusher B4"
+    expect send("grower", "WHERE B4") == "OK B4 done Bruno Costa"
+    expect send("decanter", "CLEARED B4") == "ERR already_cleared B4 decanter"
+    expect send("malaxer2", "CLEARED B4") == "ERR still_in B4 crusher"
     for station in ["crusher", "malaxer2"] { clear(station, "B4") }
     bring_to_malaxer("C9", "malaxer2")
   })

@@ -1,0 +1,2 @@
+
+1465681370 2482 9 2 2072
