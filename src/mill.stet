@@ -158,6 +158,14 @@ pub fn Mill.apply(edit self, role: Role, command: Command, malaxers: [Malaxer]) 
     }
   }
 
+  // A machine isn't freed while the machine that feeds it still has that lot.
+  claim every machine: Machine, feeder: Machine {
+    if old @occupant(machine) is some(name)
+        and promises.is_still_in(old self, name, feeder, machine) {
+      @occupant(machine) == name
+    }
+  }
+
   // Nothing fills a machine except a handoff of that very lot to it.
   claim every machine: Machine {
     if @occupant(machine) is some(name) and old @occupant(machine) != name {
@@ -195,6 +203,13 @@ pub fn Mill.apply(edit self, role: Role, command: Command, malaxers: [Malaxer]) 
         and result is :granted(_, machine)
         and promises.was_granted(old self, earlier, machine) {
       promises.was_cleared(old self, earlier, machine)
+    }
+  }
+
+  // And by then none of that earlier lot is left upstream, to be poured in on top of the next.
+  claim every earlier: LotName {
+    if promises.leaves_nothing_behind(old self, earlier) {
+      promises.leaves_nothing_behind(self, earlier)
     }
   }
 

@@ -161,6 +161,13 @@ fn Model.clear(edit self, station: Str, name: Str) -> Text {
     return "ERR not_handed_off {name} {station}"
   }
 
+  for (lot, machine) in @granted {
+    is_feeder = lot == name and position(machine) == position(station) - 1
+    if is_feeder and not has_visit(@cleared, name, machine) {
+      return "ERR still_in {name} {machine}"
+    }
+  }
+
   @cleared.push((name, station))
   "OK cleared {name}"
 }

@@ -156,6 +156,25 @@ pub spec fn was_cleared(state: Mill, name: LotName, machine: Machine) -> Bool {
   was_granted(state, name, machine) and state.occupant(machine) != name
 }
 
+// Whether the lot still occupies `feeder`, and that's the machine that pours it into `machine`.
+pub spec fn is_still_in(state: Mill, name: LotName, feeder: Machine, machine: Machine) -> Bool {
+  state.occupant(feeder) == name and match (feeder, machine) {
+    (:crusher, :malaxer(_)) => true
+    (:malaxer(which), :decanter) => malaxer_of(state, name) == which
+    else => false
+  }
+}
+
+// Whether none of the lot is left upstream of a machine that has confirmed it. This can be false in
+// records from a build that let a station confirm early.
+pub spec fn leaves_nothing_behind(state: Mill, name: LotName) -> Bool {
+  own = malaxer_of(state, name) else return true
+  has_left_crusher = was_cleared(state, name, :crusher)
+  has_left_malaxer = was_cleared(state, name, :malaxer(own))
+  (has_left_crusher or not has_left_malaxer)
+    and ((has_left_crusher and has_left_malaxer) or not was_cleared(state, name, :decanter))
+}
+
 // README.md's column "Who may send it".
 spec fn may_send(role: Role, command: Command) -> Bool {
   match command {
