@@ -1,10 +1,5 @@
 # Notes
 
-## Open questions
-- **Is it right that `DISCARD` frees no machine?** The ticket says that the mill gets on with the lots
-  behind a discarded one, but not how its machines are freed. The fruit may still be in them, so rules
-  1 and 2 decide: each machine that it occupies stays occupied until its own station sends `CLEARED`.
-
 ## Rules that must always hold
 1. **My olives never go into a machine that still has someone else's batch.** A handoff is refused
    until that machine has confirmed that the batch is gone, and the refusal names the lot in the way.
@@ -37,6 +32,10 @@
     never shows as `done`.
 18. **Only the operator discards a lot, and only the one that was named.**
 19. **A mill that discards nothing sees nothing of discarding** in its replies.
+20. **`DISCARD` frees no machine.** Each one that the lot occupies stays occupied until its own station
+    sends `CLEARED`.
+21. **A station can't free its machine while the machine that feeds it still has that lot,** discarded
+    or not.
 
 ## Other rules
 - A lot's name is 1 to 64 ASCII letters, digits and dashes, and doesn't begin with a dash. Case

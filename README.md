@@ -89,17 +89,19 @@ crusher, turns out to be moldy:
     ask MACHINES  # OK crusher=B4 malaxer=A17 malaxer2=- malaxer3=B4 decanter=- closed=malaxer2
     ask AUTH "$(cat malaxer3.token)"  # OK malaxer3
     ask HANDOFF B4 decanter           # ERR discarded B4
-    ask CLEARED B4                    # OK cleared B4
+    ask CLEARED B4                    # ERR still_in B4 crusher
     ask AUTH "$(cat crusher.token)"   # OK crusher
+    ask CLEARED B4                    # OK cleared B4
+    ask AUTH "$(cat malaxer3.token)"  # OK malaxer3
     ask CLEARED B4                    # OK cleared B4
     ask MACHINES  # OK crusher=- malaxer=A17 malaxer2=- malaxer3=- decanter=- closed=malaxer2
 
 - **It can't be undone,** so check the name. The lot is never granted a machine again, never shows as
   `done`, and keeps its name.
 - **It frees no machine.** Each station whose machine the lot occupies empties it, and sends `CLEARED`
-  with no handoff. Until then the lot is in the next one's way. A waiting lot needs nothing more.
-- **Tell the stations yourself.** One that was granted a handoff before the discard may still pour, so
-  the receiving station should confirm only when its machine is empty and no more is coming.
+  with no handoff, in the order that the lot went through them. Until then the lot is in the next
+  one's way. A waiting lot needs nothing more.
+- **Tell the stations yourself.** One that was granted a handoff before the discard may still pour.
 - **Records from before lots could be discarded open as they are.** That older build won't start on
   records that have a discarded lot.
 
@@ -144,6 +146,11 @@ from its handoff until that station sends `CLEARED`, even if it has moved on. Th
 malaxers send that after they've handed the lot on, and the decanter's makes the lot `done`. A
 discarded lot's stage is `discarded` for good, and its stations clear it without handing it on.
 
+**Stations confirm a lot in order.** A malaxer's `CLEARED` waits until the crusher has cleared that lot,
+and the decanter's until the lot's own malaxer has. Until then it gets `ERR still_in`, since more may be
+poured in. So ask again later, once you've checked that your machine is still empty. Records from a
+build that let a station confirm early open as they are, and the lot's other stations still clear it.
+
 | Refusal, which changes nothing | Meaning |
 |-|-|
 | `ERR occupied machine lot` | That lot is in the way. Ask again later. |
@@ -151,6 +158,7 @@ discarded lot's stage is `discarded` for good, and its stations clear it without
 | `ERR wrong_malaxer lot machine` | The lot was granted that malaxer, and the request is to or from another. Only the last four refusals here come before it. |
 | `ERR too_early lot stage` | The lot has only got as far as that stage. |
 | `ERR not_handed_off lot machine` | Hand the lot on before you clear it. |
+| `ERR still_in lot machine` | The lot still occupies that machine, which feeds yours. Ask again later. Every other refusal comes before it. |
 | `ERR already_granted lot machine` | The handoff is a repeat, and the lot is in that machine now. |
 | `ERR moved_on lot stage` | The lot has left that machine, and is at the stage that `WHERE` shows. |
 | `ERR already_cleared lot machine` | The confirmation is late or repeated. |
@@ -184,7 +192,7 @@ if A17 is waiting and the crusher is empty, it gets `OK granted`. Check the name
 ## What's proved
 All of these rules have the same limits:
 - **They're about the records, since the server can't see the machines.** If a station confirms a lot
-  that's still in its machine, or still to be poured into it, it's believed and the next lot is let in.
+  that's still in its machine, it's believed and the next lot is let in.
 - **They don't promise an answer.** They leave out a request that panics (stops on a bug), or runs out
   of memory or time.
 - They assume that Stet's store, listener and token check work, and that the server is started on the
@@ -197,6 +205,8 @@ To *confirm* a lot is to send `CLEARED` for it.
   granted only when its station has confirmed every lot that it ever had, even a discarded one.
 - Only a lot's own handoff puts it in a machine, and only if that machine is empty.
 - Only a machine's own station frees it, by confirming the lot that occupies it.
+- No machine is freed while the machine that feeds it still has that lot. So when a machine is granted,
+  no earlier lot that it had is left anywhere upstream, unless an older build let a station confirm early.
 - When a handoff is granted or gets `already_granted`, that very lot is in that machine.
 - Only the operator registers a lot. It starts as waiting, keeps its grower and is never removed.
 - A lot moves one stage at a time, and only when the right station asks about that very lot. It's
@@ -218,8 +228,8 @@ others are refused, and change nothing.
 - The operator registers a new name, closes or opens a malaxer, or discards a lot that isn't done.
 - The right station asks for a lot's next machine, and that machine is open and empty. A discarded lot
   has no next machine.
-- A station confirms the lot that occupies its machine, once that lot has been handed on or discarded.
-  The decanter has nowhere to hand a lot, so it just confirms the one that's in it.
+- A station confirms the lot that occupies its machine, once that lot has been handed on or discarded,
+  and the machine that feeds it has cleared that lot. The decanter needs no handoff.
 
 **Which refusal is given** (the same files). Each refusal of a command is true, and is about that
 command. A role that may not send it gets `not_allowed`. Otherwise these apply, in this order:
@@ -234,6 +244,8 @@ command. A role that may not send it gets `not_allowed`. Otherwise these apply, 
 - `exists` is given exactly when the name is taken, and has that lot's grower.
 - `occupied` is given when the right station asks for a lot's next machine and it's occupied, and
   names the lot in the way.
+- `still_in` is given exactly when a confirmation would be accepted if the machine that feeds it had
+  cleared that lot, and names that machine.
 
 **Connections** (src/main.stet, src/talk.stet, src/roles.stet and src/protocol.stet):
 - Only a whole line from a client changes the records, so a dropped connection or a timeout can't.
@@ -251,7 +263,7 @@ much of how it's worded is proved, and the rest is only tested:
 - `MACHINES` shows the saved occupant of each machine that it lists, and a dash only for an empty one.
   After `closed=` come exactly the listed malaxers that are closed.
 - The reply to a granted handoff names the lot and the machine that it was granted. So does
-  `ERR wrong_malaxer`.
+  `ERR wrong_malaxer`. `ERR still_in` names the lot and the machine that still has it.
 - No refusal is worded as an `OK`, or as a repeat when it isn't one. `ERR occupied` ends with the lot
   in the way.
 

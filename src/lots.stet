@@ -86,6 +86,15 @@ pub fn Lot.was_granted(self, machine: Machine) -> Bool {
   }
 }
 
+// The machine that pours this lot into that one.
+pub fn Lot.feeder_of(self, machine: Machine) -> Machine? {
+  match machine {
+    :crusher => none
+    :malaxer(_) => :crusher
+    :decanter => :malaxer(@malaxer)
+  }
+}
+
 // While a lot is in a malaxer, its stage goes by that malaxer's name.
 pub fn Lot.stage_name(self) -> Str {
   if @is_discarded { return "discarded" }

@@ -270,14 +270,15 @@ test "a station can't confirm a lot that it hasn't had, or hasn't handed on" {
   })
 }
 
-test "only its own station frees a machine, even when the lot is done" {
+test "only its own station frees a machine, even when the lot is in the decanter" {
   with_server(() => {
     register(["A", "B"])
     hand_off("crusher", "A", "crusher")
     hand_off("crusher", "A", "malaxer")
     hand_off("malaxer", "A", "decanter")
     for client in ["grower", "operator"] { expect send(client, "CLEARED A") == "ERR not_allowed" }
-    for station in ["decanter", "malaxer"] { clear(station, "A") }
+    expect send("decanter", "CLEARED A") == "ERR still_in A malaxer"
+    expect send("malaxer", "CLEARED A") == "ERR still_in A crusher"
     expect send("crusher", "HANDOFF B crusher") == "ERR occupied crusher A"
 
     clear("crusher", "A")
@@ -422,11 +423,9 @@ test "a start can't leave out a malaxer until its station has cleared it" {
     bring_to_malaxer("A17", "malaxer2")
     bring_to_malaxer("B4", "malaxer10")
 
-    // A lot occupies its malaxer even when it's done.
-    if each(true, false) {
-      hand_off("malaxer2", "A17", "decanter")
-      clear("decanter", "A17")
-    }
+    // A lot occupies its malaxer even when it has moved on.
+    has_moved_on = each(true, false)
+    if has_moved_on { hand_off("malaxer2", "A17", "decanter") }
 
     before = (send("operator", "MACHINES"), send("operator", "WHERE A17"))
     kill()
@@ -440,11 +439,16 @@ test "a start can't leave out a malaxer until its station has cleared it" {
 
     restart_with(other_malaxers)
     expect (send("operator", "MACHINES"), send("operator", "WHERE A17")) == before
+    if has_moved_on {
+      for station in ["malaxer2", "decanter"] { clear(station, "A17") }
+    }
+
     hand_off("malaxer10", "B4", "decanter")
     clear("malaxer10", "B4")
     kill()
     restart_with(["malaxer2"])
-    expect send("operator", "MACHINES") == "OK crusher=- malaxer=- malaxer2=A17 decanter=B4"
+    expect send("operator", "MACHINES")
+      == "OK crusher=- malaxer=- malaxer2={if has_moved_on { "-" } else { "A17" }} decanter=B4"
     expect send("crusher", "HANDOFF B4 malaxer10") == "ERR bad_arguments"
     expect send("crusher", "HANDOFF B4 malaxer") == "ERR wrong_malaxer B4 malaxer10"
   })
@@ -852,7 +856,11 @@ test "a discarded lot occupies each of its machines until that station clears it
     restart_with(other_malaxers)
     expect send("operator", "MACHINES") == before
 
-    for station in ["decanter", "malaxer10", "malaxer2", "malaxer", "crusher"] {
+    for i in 1..had.size {
+      expect send(had[i], "CLEARED A17") == "ERR still_in A17 {had[i - 1]}"
+    }
+
+    for station in ["crusher", "malaxer", "malaxer2", "malaxer10", "decanter"] {
       if had.has(station) {
         expect send("operator", "MACHINES").contains(" {station}=A17")
         clear(station, "A17")
@@ -930,11 +938,12 @@ test "when a discard races with the decanter's confirmation, the lot is done or 
     register(["A"])
     bring_to_malaxer("A")
     hand_off("malaxer", "A", "decanter")
+    clear("malaxer", "A")
     requests: List<(Str, Str)> = [("operator", "DISCARD A"), ("decanter", "CLEARED A")]
     replies = simulate(only: [], () => tasks.map(requests, ((client, line)) => send(client, line)))
 
     expect replies[1] == "OK cleared A"
-    expect send("grower", "MACHINES") == "OK crusher=- malaxer=A decanter=-"
+    expect send("grower", "MACHINES") == "OK crusher=- malaxer=- decanter=-"
     if replies[0] == "OK discarded A" {
       expect send("grower", "WHERE A") == "OK A discarded Grower of A"
     } else {
@@ -1509,15 +1518,16 @@ test "a confirmation that outlives its connection shows only once it's saved, an
     register(["A"])
     bring_to_malaxer("A")
     hand_off("malaxer", "A", "decanter")
+    clear("malaxer", "A")
     set_disk_fault(:slow(2s))
     expect write_bytes("decanter", "CLEARED A\n", 10ms).bytes() == ""
     close("decanter")
     expect send("grower", "WHERE A") == "OK A decanter Grower of A"
-    expect send("grower", "MACHINES") == "OK crusher=- malaxer=A decanter=A"
+    expect send("grower", "MACHINES") == "OK crusher=- malaxer=- decanter=A"
 
     wait(2s)
     expect send("grower", "WHERE A") == "OK A done Grower of A"
-    expect send("grower", "MACHINES") == "OK crusher=- malaxer=A decanter=-"
+    expect send("grower", "MACHINES") == "OK crusher=- malaxer=- decanter=-"
   })
 }
 
@@ -1594,6 +1604,7 @@ test "whatever fails, a lot is done exactly when the decanter is free, and a ret
     register(["A"])
     bring_to_malaxer("A")
     hand_off("malaxer", "A", "decanter")
+    clear("malaxer", "A")
     reply = simulate(() => send("decanter", "CLEARED A"))
 
     wait(10s)  // A save that outlives its connection mustn't land between the questions below.
@@ -1602,12 +1613,12 @@ test "whatever fails, a lot is done exactly when the decanter is free, and a ret
       expect send("decanter", "CLEARED A") == "ERR already_cleared A decanter"
     } else {
       expect reply != "OK cleared A"
-      expect send("grower", "MACHINES") == "OK crusher=- malaxer=A decanter=A"
+      expect send("grower", "MACHINES") == "OK crusher=- malaxer=- decanter=A"
       clear("decanter", "A")
     }
 
     interrupt(:power_cut)
-    expect send("operator", "MACHINES") == "OK crusher=- malaxer=A decanter=-"
+    expect send("operator", "MACHINES") == "OK crusher=- malaxer=- decanter=-"
     expect send("operator", "WHERE A") == "OK A done Grower of A"
   })
 }

@@ -118,7 +118,8 @@ pub type Refusal =
   | occupied(machine: Machine, occupant: LotName)
   | closed(Malaxer)
   | all_closed
-  | not_handed_off(name: LotName, machine: Machine)   // The lot still has nowhere else to be.
+  | not_handed_off(name: LotName, machine: Machine)  // The lot still has nowhere else to be.
+  | still_in(name: LotName, feeder: Machine)  // More of the lot may yet be poured from there.
   | already_cleared(name: LotName, machine: Machine)  // The confirmation is late or repeated.
 
 pub fn Mill.lot(self, name: LotName) -> Lot { @lots.get(name) else fail Refusal.unknown_lot(name) }
@@ -370,14 +371,15 @@ fn Mill.confirm_cleared(edit self, role: Role, name: LotName) -> Outcome {
   if not lot.has_reached(machine.stage()) { fail Refusal.too_early(name, lot) }
   if @occupant(machine) != name { fail Refusal.already_cleared(name, machine) }
 
-  if not lot.is_discarded {
-    if machine is :decanter {
-      @lots.put(name, Lot { ..lot, stage: :done })
-    } else if lot.stage == machine.stage() {
-      fail Refusal.not_handed_off(name, machine)
-    }
+  if not lot.is_discarded and machine is not :decanter and lot.stage == machine.stage() {
+    fail Refusal.not_handed_off(name, machine)
   }
 
+  if lot.feeder_of(machine) is some(feeder) and @occupant(feeder) == name {
+    fail Refusal.still_in(name, feeder)
+  }
+
+  if not lot.is_discarded and machine is :decanter { @lots.put(name, Lot { ..lot, stage: :done }) }
   @set_occupant(machine, none)
   :cleared(name)
 }

@@ -91,8 +91,7 @@ spec fn is_first_in_the_way(state: Mill, malaxers: [Malaxer], named: Malaxer) ->
   }
 }
 
-// Whether a request should be accepted. A station can confirm just the lot that occupies its
-// machine, once that lot has been handed on or discarded. The decanter has nowhere to hand one.
+// Whether a request should be accepted.
 pub spec fn is_proper(state: Mill, role: Role, command: Command, malaxers: [Malaxer]) -> Bool {
   match command {
     :register(name, _) => role is :operator and state.lots.row(name) is none
@@ -104,17 +103,22 @@ pub spec fn is_proper(state: Mill, role: Role, command: Command, malaxers: [Mala
       and not is_discarded(state, name)
       and role is :station(:crusher)
       and any which in malaxers { can_take(state, :malaxer(which)) }
-    :confirm_cleared(name) if is_discarded(state, name) => role is :station(machine)
-      and state.occupant(machine) == name
-      and was_granted(state, name, machine)
     :confirm_cleared(name) => role is :station(machine)
-      and state.occupant(machine) == name
-      and match machine {
-        :crusher => stage_of(state, name) is some(:malaxer | :decanter | :done)
-        :malaxer(which) =>
-          stage_of(state, name) is some(:decanter | :done) and malaxer_of(state, name) == which
-        :decanter => stage_of(state, name) is some(:decanter | :done)
-      }
+      and is_finished_with(state, name, machine)
+      and every feeder: Machine { not is_still_in(state, name, feeder, machine) }
+  }
+}
+
+// Whether the lot occupies the machine, and has been handed on or discarded. The decanter has
+// nowhere to hand one.
+spec fn is_finished_with(state: Mill, name: LotName, machine: Machine) -> Bool {
+  if state.occupant(machine) != name { return false }
+  if is_discarded(state, name) { return was_granted(state, name, machine) }
+  match machine {
+    :crusher => stage_of(state, name) is some(:malaxer | :decanter | :done)
+    :malaxer(which) =>
+      stage_of(state, name) is some(:decanter | :done) and malaxer_of(state, name) == which
+    :decanter => stage_of(state, name) is some(:decanter | :done)
   }
 }
 
@@ -256,6 +260,10 @@ pub spec fn is_true_refusal(
       and state.occupant(machine) == name
       and machine is not :decanter
       and is_in_machine(state, name, machine)
+    :still_in(name, feeder) => role is :station(machine)
+      and command == :confirm_cleared(name)
+      and is_finished_with(state, name, machine)
+      and is_still_in(state, name, feeder, machine)
     :already_cleared(name, machine) =>
       is_confirmation(role, command, name, machine) and was_cleared(state, name, machine)
   }

@@ -157,6 +157,7 @@ pub fn refusal_reply(refusal: Refusal) -> Text {
     :wrong_malaxer(name, granted) => result == "ERR wrong_malaxer {name} {granted.name}"
     :discarded(name) => result == "ERR discarded {name}"
     :already_done(name) => result == "ERR already_done {name}"
+    :still_in(name, feeder) => result == "ERR still_in {name} {feeder.name()}"
     :already_cleared(name, machine) => result == "ERR already_cleared {name} {machine.name()}"
     else => not result.starts_with("ERR exists")
       and not result.starts_with("ERR already")
@@ -181,6 +182,7 @@ pub fn refusal_reply(refusal: Refusal) -> Text {
     :closed(which) => "ERR closed {which.name}"
     :all_closed => "ERR closed any"
     :not_handed_off(name, machine) => "ERR not_handed_off {name} {machine.name()}"
+    :still_in(name, feeder) => "ERR still_in {name} {feeder.name()}"
     :already_cleared(name, machine) => "ERR already_cleared {name} {machine.name()}"
   }
 }
