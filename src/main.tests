@@ -757,6 +757,10 @@ fn discard(name: Str) {
   expect send("operator", "DISCARD {name}") == "OK discarded {name}"
 }
 
+fn clear_discarded(station: Str, name: Str) {
+  expect send(station, "CLEARED {name}") == "OK cleared {name} discarded"
+}
+
 // Starts a new mill that also has malaxer2, with A17, B4 and C9 waiting.
 fn with_two_malaxers(scenario: fn()) {
   with_server(() => {
@@ -905,6 +909,22 @@ test "a discarded lot is in the next one's way, and a late confirmation of it fr
   })
 }
 
+test "the decanter is told that its lot was discarded, even if it loses the first reply" {
+  name = each("A17", "discarded")
+  with_server(() => {
+    register([name])
+    bring_to_malaxer(name)
+    hand_off("malaxer", name, "decanter")
+    clear("malaxer", name)
+    discard(name)
+    expect send("decanter", "MACHINES") == "OK crusher=- malaxer=- decanter={name}"
+    clear_discarded("decanter", name)
+
+    interrupt(:power_cut)
+    expect send("decanter", "CLEARED {name}") == "ERR already_cleared {name} decanter discarded"
+  })
+}
+
 test "a start can't leave out a malaxer that a discarded lot still occupies" {
   with_three_malaxers(() => {
     bring_to_malaxer("A17", "malaxer2")
@@ -1001,6 +1021,7 @@ test "a station's confirmation waits for the machine that feeds it" {
     confirm_too_soon()
     confirm_in_order()
     confirm_a_discarded_lot_too_soon()
+    hear_of_the_discard()
   })
 }
 
@@ -1048,6 +1069,16 @@ fn confirm_a_discarded_lot_too_soon() {
 fn expect_decanter_to_wait_for_b4() {
   expect send("decanter", "CLEARED B4") == "ERR still_in B4 malaxer2"
   expect send("malaxer", "HANDOFF C9 decanter") == "ERR occupied decanter B4"
+}
+
+fn hear_of_the_discard() {
+  for station in ["malaxer2", "decanter"] { clear_discarded(station, "B4") }
+  for station in ["decanter", "crusher"] {
+    expect send(station, "CLEARED B4") == "ERR already_cleared B4 {station} discarded"
+  }
+
+  expect send("malaxer", "CLEARED B4") == "ERR discarded B4"
+  hand_off("malaxer", "C9", "decanter")
 }
 
 test "when a lot's confirmations race, no machine is freed ahead of the one that feeds it" {
