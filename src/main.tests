@@ -867,8 +867,8 @@ test "a discarded lot occupies each of its machines until that station clears it
     for station in ["crusher", "malaxer", "malaxer2", "malaxer10", "decanter"] {
       if had.has(station) {
         expect send("operator", "MACHINES").contains(" {station}=A17")
-        clear(station, "A17")
-        expect send(station, "CLEARED A17") == "ERR already_cleared A17 {station}"
+        clear_discarded(station, "A17")
+        expect send(station, "CLEARED A17") == "ERR already_cleared A17 {station} discarded"
       } else {
         expect send(station, "CLEARED A17") == "ERR discarded A17"
       }
@@ -899,12 +899,12 @@ test "a discarded lot is in the next one's way, and a late confirmation of it fr
     hand_off("crusher", "B", "crusher")
     discard("A")
     expect send("operator", "CLEARED A") == "ERR not_allowed"
-    expect send("crusher", "CLEARED A") == "ERR already_cleared A crusher"
+    expect send("crusher", "CLEARED A") == "ERR already_cleared A crusher discarded"
     expect send("crusher", "HANDOFF B any") == "ERR occupied malaxer A"
 
-    clear("malaxer", "A")
+    clear_discarded("malaxer", "A")
     hand_off("crusher", "B", "malaxer")
-    expect send("malaxer", "CLEARED A") == "ERR already_cleared A malaxer"
+    expect send("malaxer", "CLEARED A") == "ERR already_cleared A malaxer discarded"
     expect send("grower", "MACHINES") == "OK crusher=B malaxer=B decanter=-"
   })
 }
@@ -962,12 +962,12 @@ test "when a discard races with the decanter's confirmation, the lot is done or 
     requests: List<(Str, Str)> = [("operator", "DISCARD A"), ("decanter", "CLEARED A")]
     replies = simulate(only: [], () => tasks.map(requests, ((client, line)) => send(client, line)))
 
-    expect replies[1] == "OK cleared A"
     expect send("grower", "MACHINES") == "OK crusher=- malaxer=- decanter=-"
     if replies[0] == "OK discarded A" {
+      expect replies[1] == "OK cleared A discarded"
       expect send("grower", "WHERE A") == "OK A discarded Grower of A"
     } else {
-      expect replies[0] == "ERR already_done A"
+      expect replies == ["ERR already_done A", "OK cleared A"]
       expect send("grower", "WHERE A") == "OK A done Grower of A"
     }
   })
@@ -1008,7 +1008,7 @@ test "records from before lots could be discarded open as they are, and their lo
     power_loss()
     restart_with(["malaxer2"])
     expect send("grower", "WHERE B4") == "OK B4 discarded Bruno Costa"
-    for station in ["crusher", "malaxer2"] { clear(station, "B4") }
+    for station in ["crusher", "malaxer2"] { clear_discarded(station, "B4") }
     bring_to_malaxer("C9", "malaxer2")
   })
 }

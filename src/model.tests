@@ -156,7 +156,8 @@ fn Model.clear(edit self, station: Str, name: Str) -> Text {
   }
 
   if not has_visit(@granted, name, station) { return "ERR too_early {name} {@stage(name)}" }
-  if has_visit(@cleared, name, station) { return "ERR already_cleared {name} {station}" }
+  mark = if @stage(name) == "discarded" { " discarded" } else { "" }
+  if has_visit(@cleared, name, station) { return "ERR already_cleared {name} {station}{mark}" }
   if station != "decanter" and @stage(name) == station {
     return "ERR not_handed_off {name} {station}"
   }
@@ -169,5 +170,5 @@ fn Model.clear(edit self, station: Str, name: Str) -> Text {
   }
 
   @cleared.push((name, station))
-  "OK cleared {name}"
+  "OK cleared {name}{mark}"
 }

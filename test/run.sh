@@ -180,7 +180,7 @@ for i in $(seq "$lots"); do
   expect_reply "$request" "OK discarded $name"
   client=$crusher
   expect_reply MACHINES "OK crusher=$name malaxer=- decanter=-"
-  expect_reply "CLEARED $name" "OK cleared $name"
+  expect_reply "CLEARED $name" "OK cleared $name discarded"
 done
 kill_server
 hang_up $operator $crusher $malaxer $decanter
@@ -189,6 +189,7 @@ sign_in_all
 client=$crusher
 expect_reply "WHERE $name" "OK $name discarded $grower"
 expect_reply "HANDOFF $name malaxer" "ERR discarded $name"
+expect_reply "CLEARED $name" "ERR already_cleared $name crusher discarded"
 
 # A short name with the longest grower gets the most reply for the least request, for the floods below.
 client=$operator
