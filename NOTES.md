@@ -36,6 +36,8 @@
     sends `CLEARED`.
 21. **A station can't free its machine while the machine that feeds it still has that lot,** discarded
     or not.
+22. **`OK cleared` and `already_cleared` end in the further word `discarded` exactly when the lot is
+    discarded,** even if that station cleared it before the discard.
 
 ## Other rules
 - A lot's name is 1 to 64 ASCII letters, digits and dashes, and doesn't begin with a dash. Case

@@ -91,9 +91,9 @@ crusher, turns out to be moldy:
     ask HANDOFF B4 decanter           # ERR discarded B4
     ask CLEARED B4                    # ERR still_in B4 crusher
     ask AUTH "$(cat crusher.token)"   # OK crusher
-    ask CLEARED B4                    # OK cleared B4
+    ask CLEARED B4                    # OK cleared B4 discarded
     ask AUTH "$(cat malaxer3.token)"  # OK malaxer3
-    ask CLEARED B4                    # OK cleared B4
+    ask CLEARED B4                    # OK cleared B4 discarded
     ask MACHINES  # OK crusher=- malaxer=A17 malaxer2=- malaxer3=- decanter=- closed=malaxer2
 
 - **It can't be undone,** so check the name. The lot is never granted a machine again, never shows as
@@ -101,7 +101,10 @@ crusher, turns out to be moldy:
 - **It frees no machine.** Each station whose machine the lot occupies empties it, and sends `CLEARED`
   with no handoff, in the order that the lot went through them. Until then the lot is in the next
   one's way. A waiting lot needs nothing more.
-- **Tell the stations yourself.** One that was granted a handoff before the discard may still pour.
+- **`OK cleared` and `ERR already_cleared` end in the further word `discarded`,** for every station. So
+  the decanter should hand over a lot's oil only after one of those replies without that word. Count the
+  words, since a lot may itself be named `discarded`. `MACHINES` doesn't mark the lot.
+- **Tell the stations yourself too.** One that was granted a handoff before the discard may still pour.
 - **Records from before lots could be discarded open as they are.** That older build won't start on
   records that have a discarded lot.
 
@@ -131,7 +134,7 @@ A request is one line of UTF-8 that ends in LF or CR LF, and gets one line in re
 | `HANDOFF lot malaxer` | the crusher | `OK granted lot malaxer` |
 | `HANDOFF lot any` | the crusher | `OK granted lot malaxer`, with the one that was chosen |
 | `HANDOFF lot decanter` | the lot's malaxer | `OK granted lot decanter` |
-| `CLEARED lot` | a station, about its own machine | `OK cleared lot` |
+| `CLEARED lot` | a station, about its own machine | `OK cleared lot`, or `OK cleared lot discarded` |
 | `DISCARD lot` | the operator | `OK discarded lot`, also for a repeat |
 | `CLOSE malaxer` | the operator | `OK closed malaxer`, also for a repeat |
 | `OPEN malaxer` | the operator | `OK opened malaxer`, also for a repeat |
@@ -161,7 +164,7 @@ build that let a station confirm early open as they are, and the lot's other sta
 | `ERR still_in lot machine` | The lot still occupies that machine, which feeds yours. Ask again later. Every other refusal comes before it. |
 | `ERR already_granted lot machine` | The handoff is a repeat, and the lot is in that machine now. |
 | `ERR moved_on lot stage` | The lot has left that machine, and is at the stage that `WHERE` shows. |
-| `ERR already_cleared lot machine` | The confirmation is late or repeated. |
+| `ERR already_cleared lot machine` | The confirmation is late or repeated. For a discarded lot, the word `discarded` follows. |
 | `ERR exists lot grower` | The name belongs to that grower's lot. |
 | `ERR already_done lot` | The lot is done, so it can't be discarded. |
 | `ERR discarded lot` | The lot was discarded, and this is a handoff of it, or a `CLEARED` from a station that never had it. Only the last two refusals here come before it. |
@@ -264,6 +267,8 @@ much of how it's worded is proved, and the rest is only tested:
   After `closed=` come exactly the listed malaxers that are closed.
 - The reply to a granted handoff names the lot and the machine that it was granted. So does
   `ERR wrong_malaxer`. `ERR still_in` names the lot and the machine that still has it.
+- `OK cleared` and `ERR already_cleared` name the lot, and end in the further word `discarded` exactly
+  when it's discarded.
 - No refusal is worded as an `OK`, or as a repeat when it isn't one. `ERR occupied` ends with the lot
   in the way.
 
@@ -286,7 +291,7 @@ on or been discarded. It's proved that no command fails these checks.
   of a handoff that those could still undo.
 - That a well-formed line is understood and gets a reply, and that a command that was saved isn't
   answered with an error such as `bad_arguments`.
-- That a grower's name is read correctly, and the rest of the replies' wording, such as `OK cleared`,
+- That a grower's name is read correctly, and the rest of the replies' wording, such as
   `OK discarded` and the machine in an `ERR occupied` or an `ERR closed`.
 - That the server agrees with a plain model on requests in random order: with one malaxer, with several,
   and with discards. This also tests that a mill with no discards gets the replies it did before.

@@ -100,7 +100,7 @@ pub type Command =
 pub type Outcome =
   | registered(name: LotName)
   | granted(name: LotName, machine: Machine)
-  | cleared(name: LotName)
+  | cleared(name: LotName, is_discarded: Bool)
   | discarded(name: LotName)
   | closed(Malaxer)
   | opened(Malaxer)
@@ -120,7 +120,7 @@ pub type Refusal =
   | all_closed
   | not_handed_off(name: LotName, machine: Machine)  // The lot still has nowhere else to be.
   | still_in(name: LotName, feeder: Machine)  // More of the lot may yet be poured from there.
-  | already_cleared(name: LotName, machine: Machine)  // The confirmation is late or repeated.
+  | already_cleared(name: LotName, machine: Machine, is_discarded: Bool)  // It's late or repeated.
 
 pub fn Mill.lot(self, name: LotName) -> Lot { @lots.get(name) else fail Refusal.unknown_lot(name) }
 
@@ -369,7 +369,9 @@ fn Mill.confirm_cleared(edit self, role: Role, name: LotName) -> Outcome {
   if lot.is_discarded and not lot.was_granted(machine) { fail Refusal.discarded(name) }
   check_malaxer(name, lot, machine)
   if not lot.has_reached(machine.stage()) { fail Refusal.too_early(name, lot) }
-  if @occupant(machine) != name { fail Refusal.already_cleared(name, machine) }
+  if @occupant(machine) != name {
+    fail Refusal.already_cleared(name, machine, lot.is_discarded)
+  }
 
   if not lot.is_discarded and machine is not :decanter and lot.stage == machine.stage() {
     fail Refusal.not_handed_off(name, machine)
@@ -381,7 +383,7 @@ fn Mill.confirm_cleared(edit self, role: Role, name: LotName) -> Outcome {
 
   if not lot.is_discarded and machine is :decanter { @lots.put(name, Lot { ..lot, stage: :done }) }
   @set_occupant(machine, none)
-  :cleared(name)
+  :cleared(name, lot.is_discarded)
 }
 
 // This frees no machine, since only its station can tell when the lot has been emptied out.

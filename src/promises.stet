@@ -134,7 +134,8 @@ pub spec fn is_carried_out(state: Mill, role: Role, command: Command, outcome: O
     :granted(name, machine) => asks_for(command, name, machine)
       and state.occupant(machine) == name
       and is_in_machine(state, name, machine)
-    :cleared(name) => command == :confirm_cleared(name)
+    :cleared(name, says_discarded) => command == :confirm_cleared(name)
+      and says_discarded == is_discarded(state, name)
       and role is :station(machine)
       and state.occupant(machine) is none
       and (machine is not :decanter
@@ -264,8 +265,9 @@ pub spec fn is_true_refusal(
       and command == :confirm_cleared(name)
       and is_finished_with(state, name, machine)
       and is_still_in(state, name, feeder, machine)
-    :already_cleared(name, machine) =>
-      is_confirmation(role, command, name, machine) and was_cleared(state, name, machine)
+    :already_cleared(name, machine, says_discarded) => is_confirmation(role, command, name, machine)
+      and was_cleared(state, name, machine)
+      and says_discarded == is_discarded(state, name)
   }
 }
 

@@ -137,10 +137,14 @@ pub fn success_reply(outcome: Outcome) -> Text {
   // A station that left the choice to the server pours where this says.
   claim if outcome is :granted(name, machine) { result == "OK granted {name} {machine.name()}" }
 
+  // The decanter asks for no handoff, so this is how it learns not to hand over the oil.
+  claim if outcome is :cleared(name, false) { result == "OK cleared {name}" }
+  claim if outcome is :cleared(name, true) { result == "OK cleared {name} discarded" }
+
   match outcome {
     :registered(name) => "OK registered {name}"
     :granted(name, machine) => "OK granted {name} {machine.name()}"
-    :cleared(name) => "OK cleared {name}"
+    :cleared(name, is_discarded) => "OK cleared {name}{discard_mark(is_discarded)}"
     :discarded(name) => "OK discarded {name}"
     :closed(which) => "OK closed {which.name}"
     :opened(which) => "OK opened {which.name}"
@@ -158,7 +162,10 @@ pub fn refusal_reply(refusal: Refusal) -> Text {
     :discarded(name) => result == "ERR discarded {name}"
     :already_done(name) => result == "ERR already_done {name}"
     :still_in(name, feeder) => result == "ERR still_in {name} {feeder.name()}"
-    :already_cleared(name, machine) => result == "ERR already_cleared {name} {machine.name()}"
+    :already_cleared(name, machine, false) =>
+      result == "ERR already_cleared {name} {machine.name()}"
+    :already_cleared(name, machine, true) =>
+      result == "ERR already_cleared {name} {machine.name()} discarded"
     else => not result.starts_with("ERR exists")
       and not result.starts_with("ERR already")
       and not result.starts_with("ERR moved_on")
@@ -183,6 +190,11 @@ pub fn refusal_reply(refusal: Refusal) -> Text {
     :all_closed => "ERR closed any"
     :not_handed_off(name, machine) => "ERR not_handed_off {name} {machine.name()}"
     :still_in(name, feeder) => "ERR still_in {name} {feeder.name()}"
-    :already_cleared(name, machine) => "ERR already_cleared {name} {machine.name()}"
+    :already_cleared(name, machine, is_discarded) =>
+      "ERR already_cleared {name} {machine.name()}{discard_mark(is_discarded)}"
   }
+}
+
+fn discard_mark(is_discarded: Bool) -> Str {
+  if is_discarded { " discarded" } else { "" }
 }
