@@ -1022,6 +1022,7 @@ test "a station's confirmation waits for the machine that feeds it" {
     confirm_in_order()
     confirm_a_discarded_lot_too_soon()
     hear_of_the_discard()
+    blank_the_records()
   })
 }
 
@@ -1079,6 +1080,25 @@ fn hear_of_the_discard() {
 
   expect send("malaxer", "CLEARED B4") == "ERR discarded B4"
   hand_off("malaxer", "C9", "decanter")
+}
+
+fn blank_the_records() {
+  send_sigterm()
+  kept = disk_files()
+  for file in journal_files { write_file(file, "\n") }
+  for setting in ["DATA_THERE=0", "DATA_THERE=0", "DATA_THERE=1"] {
+    expect_refused_start(setting, 4, "damaged")
+  }
+
+  expect_refused_start("--new-mill", 2, "already has records")
+  write_file("records/state.1", "")
+  expect_refused_start("DATA_THERE=0", 4, "damaged")
+  remove_file("records/state.1")
+  expect_refused_start("DATA_THERE=0", 4, "damaged")
+
+  for file in journal_files { write_file(file, kept[file]) }
+  restart_with(["malaxer2"])
+  expect send("operator", "MACHINES") == "OK crusher=- malaxer=C9 malaxer2=- decanter=C9"
 }
 
 test "when a lot's confirmations race, no machine is freed ahead of the one that feeds it" {
@@ -1665,6 +1685,17 @@ fn make_folders() {
 }
 
 fn disk_files() -> Map<Text, List<u8>> { main_host().edit_disk(disk => copy disk.files) }
+
+const journal_files: List<Text> = ["records/state.0", "records/state.1"]
+
+// Expects a start with this flag or variable to stop, say why, and change no file.
+fn expect_refused_start(setting: Str, exit_code: Int, message: Str) {
+  (before, since) = (disk_files(), checkpoint())
+  restart([setting])
+  expect since.exit_codes() == [exit_code]
+  expect since.was_logged(message)
+  expect disk_files() == before
+}
 
 test "a restart on a mistyped folder is refused, and doesn't show an occupied machine as empty" {
   with_server(() => {

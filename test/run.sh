@@ -1,7 +1,7 @@
 #!/bin/bash
 # Runs the built server over real sockets: a first start, a race of many clients, a kill, the largest
-# request, a season of lots, discards, the records' permissions, a full server, floods and a mill with
-# twelve malaxers. The test runner sets PROGRAM and PORT, and LOTS can make the season longer.
+# request, a season of lots, discards, the records' permissions, blanked records, a full server, floods and
+# a mill with twelve malaxers. The test runner sets PROGRAM and PORT, and LOTS can make the season longer.
 set -e
 umask 000  # so that it's the server that keeps its records private
 trap 'kill "$pid" 2> /dev/null || true' EXIT
@@ -200,6 +200,13 @@ stop_server
 [ -n "$(ls records)" ] || fail "there are no records"
 shared=$(ls -ld records records/* | grep -v '^....------' || true)
 [ -z "$shared" ] || fail "other users have access to: $shared"
+
+# Records that were blanked are damaged, and no start makes new ones in their place.
+cp -r records blanked
+for file in blanked/state.0 blanked/state.1; do echo > $file; done
+for there in 0 0 1; do DATA_THERE=$there expect_refused 4 damaged --data blanked; done
+expect_refused 2 "already has records" --data blanked --new-mill
+for file in blanked/state.0 blanked/state.1; do echo | cmp - $file; done
 
 # A full server turns a newcomer away without running its request, and still serves its stations.
 start_server $few_files
