@@ -1816,6 +1816,66 @@ test "records that have lost either file aren't taken for none, and the crusher 
   })
 }
 
+// What the store first writes to a new state.0.
+const first_write = "\n2184213496 1 \n"
+
+// What's left of a file. No size is enough for a whole entry of the mill's.
+type Remains = nothing | its_start | zeros | newlines | text | torn_first_write
+type RemainingSize = Int where 0 <= it <= 24
+
+data Damage { remains: Remains, size: RemainingSize }
+
+fn damage_file(file: Text, damage: Damage) {
+  var contents: List<u8> = match damage.remains {
+    :nothing => return remove_file(file)
+    :its_start => copy disk_files()[file]
+    :zeros => []
+    :newlines => "\n".repeat(damage.size).into_bytes()
+    :text => "old log\n".repeat(damage.size).into_bytes()
+    :torn_first_write => copy first_write.trim_end().bytes
+  }
+
+  contents.grow_to(damage.size, 0)
+  write_file(file, contents[..damage.size])
+}
+
+fn journal_contents() -> List<List<u8>> {
+  files = disk_files()
+  journal_files.map(file => files.get(file) else [])
+}
+
+fn check_starts_after(damages: [Damage; 2], was_killed: Bool) {
+  with_server(() => {
+    register(["B4"])
+    hand_off("crusher", "B4", "crusher")
+    if was_killed { kill() } else { send_sigterm() }
+    for i, file in journal_files { damage_file(file, damages[i]) }
+
+    before = journal_contents()
+    has_anything = before.any(contents => not contents.is_empty())
+    since = checkpoint()
+    for setting in ["DATA_THERE=0", "DATA_THERE=1", "DATA_THERE=0"] { restart([setting]) }
+    expect since.exit_codes() == if has_anything { [4, 4, 4] } else { [2, 2, 2] }
+    expect journal_contents() == before
+    if has_anything { expect_refused_start("--new-mill", 2, "already has records") }
+  })
+}
+
+test "whatever scraps are left of the records, no start serves or makes new ones" (
+  damages: [Damage; 2],
+  was_killed: Bool,
+) {
+  check_starts_after(damages, was_killed)
+}
+
+// The store doesn't say how much it takes for no records, so this also notices if that grows.
+test "no size of scrap is taken for no records" {
+  set_time_limit(120s)
+  remains: Remains = each(:its_start, :zeros, :torn_first_write)
+  damage = Damage { remains, size: each(1..=24) }
+  check_starts_after([damage, damage], was_killed: true)
+}
+
 data Attempt {
   folder: Folder,
   says_new: Bool,
