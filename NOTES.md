@@ -1,5 +1,10 @@
 # Notes
 
+## Open questions
+- **Is it all right that a first start that's cut short may need its files removed by hand?** A crash or
+  a failing disk during the store's very first writes can leave a few bytes, such as one newline. Those
+  can't be told from blanked records, so they're refused with `--new-mill` and without it.
+
 ## Rules that must always hold
 1. **My olives never go into a machine that still has someone else's batch.** A handoff is refused
    until that machine has confirmed that the batch is gone, and the refusal names the lot in the way.
@@ -19,7 +24,7 @@
 10. **A station that's told `OK granted` or `already_granted` has that very lot in that machine at
     that moment.**
 11. **No machine looks empty because the server found no records,** unless the owner said that the
-    mill is new.
+    mill is new. Only a start with `--new-mill` ever makes new records.
 12. **The server never serves with a token that's too short or can't be sent.**
 13. **My lot goes into one malaxer only,** however its request is repeated, reworded or raced. Only
     that malaxer's station can send it to the decanter or confirm that it has left.

@@ -18,6 +18,11 @@ and changes nothing:
 - with `DATA_THERE=1`, if the folder has no records, flag or not. The first start's log suggests that
   setting, but you don't need it.
 
+**Damaged records stop the start with exit code 4,** and no new ones are made. That includes a state.0 and
+state.1 that were blanked to a newline or a few bytes, for which `--new-mill` is still refused too. A
+crash early in a mill's very first start can leave the same. Only if that mill has never served, remove
+those two files and start with `--new-mill` again.
+
 Only the server's user can read the records. It makes a new folder private too, but leaves an
 existing one's permissions alone.
 
@@ -274,7 +279,8 @@ much of how it's worded is proved, and the rest is only tested:
 
 **Starting** (src/main.stet and src/records.stet):
 - The server opens a folder in which it found no records only with `--new-mill`, and one in which it
-  found some only without that flag. Finding them is only tested.
+  found some only without that flag. It never opens one in which it found just a few bytes. Telling
+  these apart is only tested.
 - The server serves only if its list of malaxers has every occupied one, and it uses that list for
   every request. That the list comes from TOKENS, and is in number order, is only tested.
 
@@ -300,7 +306,8 @@ on or been discarded. It's proved that no command fails these checks.
 - Reading TOKENS, refusing to start with a token that's too short or can't be sent, comparing tokens,
   the limit on guesses and where there's none, and that no token is logged, saved or hinted at in a
   refusal. How long a refusal takes isn't tested.
-- Telling whether a folder has records, that a refused start changes nothing, and that a new mill's
+- Telling whether a folder has records, and so that only `--new-mill` makes new ones, even where the old
+  were blanked. That a start that's refused with exit code 2 changes nothing, and that a new mill's
   records survive a kill or a power cut. The server can't tell another mill's records from yours.
 - The limits on a line's size and time, on silence and on connections, and the records' permissions.
 - That visitors who flood the server with requests can't use up its memory or cut off a station.

@@ -1765,7 +1765,7 @@ test "a new mill has records as soon as it's listening, with no lot registered" 
   })
 }
 
-test "whatever fails in a first start, the mill then starts with the flag or without it" {
+test "whatever fails in a first start, the mill then starts as README.md says" {
   with_no_server(() => {
     first = checkpoint()
     simulate(() => start([]))
@@ -1775,6 +1775,17 @@ test "whatever fails in a first start, the mill then starts with the flag or wit
     exit_codes = first.exit_codes()
     if first.was_logged("already has records") { expect exit_codes.has(2) }
     power_loss()
+
+    // Less than the store's first write can't be told from blanked records, so the owner removes
+    // it.
+    left = journal_contents()
+    if left.any(contents => not contents.is_empty())
+        and left.all(contents => contents.size <= first_write.size)
+        and left[0] != first_write.bytes {
+      expect not first.was_logged("listening")
+      expect_refused_start("DATA_THERE=0", 4, "damaged")
+      for file in journal_files { remove_file(file) }
+    }
 
     since = checkpoint()
     restart()
@@ -1795,6 +1806,16 @@ test "the empty files that a first start leaves if it's cut short aren't records
     expect since.exit_codes() == [2]
 
     start(flags_for("records") + ["--new-mill"])
+    expect send("grower", "MACHINES") == "OK crusher=- malaxer=- decanter=-"
+  })
+}
+
+test "a first start that's cut short just after the store's first write has made records" {
+  with_no_server(() => {
+    write_file("records/state.0", first_write)
+    write_file("records/state.1", "")
+    expect_refused_start("--new-mill", 2, "already has records")
+    restart()
     expect send("grower", "MACHINES") == "OK crusher=- malaxer=- decanter=-"
   })
 }

@@ -8,20 +8,29 @@ import ./lots { Malaxer }
 import ./mill { database, Mill }
 
 pub fn open(folder: Path, is_new_mill: Bool) -> saved_state.OpenStore<Mill> {
-  // A folder that has no records is opened only for a new mill, and one that has some never is.
+  // A new mill opens only a folder that has no records, and any other only one that has a journal.
   claim before saved_state.Database.open_in(_, opened, _) {
-    last has_records(checked) returned found and checked == opened and found != is_new_mill
+    last find_records(checked) returned found
+      and checked == opened
+      and found == if is_new_mill { :nothing } else { :journal }
   }
 
-  found = has_records(folder)
-  if is_new_mill and found {
+  found = find_records(folder)
+  if is_new_mill and found is not :nothing {
     fail config.invalid("--new-mill", "the data folder already has records, so start without it")
   }
 
-  if not is_new_mill and not found {
+  if not is_new_mill and found is :nothing {
     fail config.invalid(
       "--data",
       "the folder is missing or has no records. Check the path, and that its disk is mounted. Only for a mill's very first start, add --new-mill",
+    )
+  }
+
+  if found is :scraps {
+    fail config.exit_error(
+      4,
+      "the records are damaged: state.0 and state.1 in the data folder have only a few bytes. Restore them from a copy, or see README.md if the mill's very first start was cut short",
     )
   }
 
@@ -47,10 +56,22 @@ pub fn check_malaxers(malaxers: [Malaxer]) {
   if not is_complete { fail config.invalid("TOKENS", message) }
 }
 
+// The store finds any damage in a journal, but it would take scraps for no records at all.
+type Found = nothing | scraps | journal
+
+// The store begins a journal by writing this to state.0. It takes a file of up to
+// `max_scrap_size` bytes for a failed try at that, and begins again.
+const empty_journal = "\n2184213496 1 \n"
+const max_scrap_size = 16
+
 // The store can't be asked without opening it, so this looks for its journal, which is in one or
 // both of these files. A first start that's cut short can leave them both empty.
-fn has_records(folder: Path) -> Bool {
-  has_contents("{folder}/state.0") or has_contents("{folder}/state.1")
+fn find_records(folder: Path) -> Found {
+  sizes = (size_of("{folder}/state.0"), size_of("{folder}/state.1"))
+  if sizes == (0, 0) { return :nothing }
+  if max(sizes.0, sizes.1) > max_scrap_size { return :journal }
+  was_begun = sizes.0 > 0 and io.read("{folder}/state.0").starts_with(empty_journal)
+  if was_begun { :journal } else { :scraps }
 }
 
-fn has_contents(file: Path) -> Bool { io.stat(file) is some(stat) and stat.size > 0 }
+fn size_of(file: Path) -> Int { io.stat(file)?.size else 0 }
