@@ -26,8 +26,19 @@ those two files and start with `--new-mill` again.
 Only the server's user can read the records. It makes a new folder private too, but leaves an
 existing one's permissions alone.
 
-**After you restore or repair the records, compare `MACHINES` with the real machines.** An older copy
-lacks the latest handoffs. So does a file that lost its end after a crash, and the server starts on it.
+**Stop the server before you restore or repair the records.** If you write over them while it runs, it
+may go on answering `OK`, and the next start may refuse them.
+
+**Afterward, check them before the stations go on.** An older copy lacks the latest changes. So does a
+file that lost its end after a crash, and the server starts on it. Any kind of change can be lost:
+- **Handoffs and confirmations.** Compare `MACHINES` with the real machines, and ask `WHERE` about each
+  recent lot. Have the stations send what's missing again, in order.
+- **Registrations.** Ask `WHERE` about each recent lot on your own list, such as the weighing tickets, and
+  check its grower. `REGISTER` any that gets `unknown_lot`, before its name is given to another.
+- **Discards,** which `MACHINES` doesn't show. Ask `WHERE` about each lot that you discarded, and `DISCARD`
+  any that isn't shown as `discarded`. Until then it can be granted a machine.
+- **Closings and openings.** Compare `closed=` in `MACHINES` with the malaxers that are really out of
+  service, and `CLOSE` or `OPEN` any that differs. Check one that TOKENS leaves out when you put it back.
 
 To try it, run this in another bash shell:
 
