@@ -134,7 +134,8 @@ that its machine is clear, from anywhere that reaches the server.
   for a public address that sends shorter tokens: after 30 wrong ones, it gets one try every 2 seconds.
 - **Keep the server on a network that you trust.** Tokens travel in plain text, so anyone who can
   watch the traffic can copy them. And anyone who can connect can fill the server, after which a
-  station that reconnects gets `ERR busy`. One that's already connected is still served.
+  station that reconnects gets `ERR busy`. One that has signed in is still served. One that has only
+  connected may lose its place to a newcomer, so send `AUTH` at once.
 - **To retire a token,** change TOKENS and restart the server, which also ends every connection.
 
 ## The protocol
@@ -321,4 +322,5 @@ on or been discarded. It's proved that no command fails these checks.
   were blanked. That a start that's refused with exit code 2 changes nothing, and that a new mill's
   records survive a kill or a power cut. The server can't tell another mill's records from yours.
 - The limits on a line's size and time, on silence and on connections, and the records' permissions.
-- That visitors who flood the server with requests can't use up its memory or cut off a station.
+- That visitors who flood the server with requests can't use up its memory or cut off a station that
+  has signed in.
