@@ -103,6 +103,9 @@ finish_lot() {
   expect_reply "CLEARED $1" "OK cleared $1"
   client=$malaxer
   expect_reply "HANDOFF $1 decanter" "OK granted $1 decanter"
+  client=$decanter
+  expect_reply "CLEARED $1" "ERR still_in $1 malaxer"
+  client=$malaxer
   expect_reply "CLEARED $1" "OK cleared $1"
   client=$decanter
   expect_reply "CLEARED $1" "OK cleared $1"
