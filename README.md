@@ -291,7 +291,7 @@ much of how it's worded is proved, and the rest is only tested:
 
 **Starting** (src/main.stet and src/records.stet):
 - The server opens a folder in which it found no records only with `--new-mill`, and one in which it
-  found some only without that flag. It never opens one in which it found just a few bytes. Telling
+  found some only without that flag. It never opens one whose records it found to be blanked. Telling
   these apart is only tested.
 - The server serves only if its list of malaxers has every occupied one, and it uses that list for
   every request. That the list comes from TOKENS, and is in number order, is only tested.

@@ -56,7 +56,7 @@ pub fn check_malaxers(malaxers: [Malaxer]) {
   if not is_complete { fail config.invalid("TOKENS", message) }
 }
 
-// The store finds any damage in a journal, but it would take scraps for no records at all.
+// The store checks a journal for damage itself, but it would take scraps for no records at all.
 type Found = nothing | scraps | journal
 
 // The store begins a journal by writing this to state.0. It takes a file of up to
