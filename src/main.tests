@@ -8,81 +8,15 @@ import server/scenarios {
   set_disk_fault, start, wait, write_bytes, write_file,
 }
 import ./model { Model }
+import ./scenes/helpers {
+  bring_to_malaxer, clear, clear_discarded, close_malaxer, connect_roles, discard, disk_files,
+  expect_refused_start, expect_replies, flags_for, hand_off, interrupt, Interruption, journal_files,
+  open_malaxer, other_malaxers, reconnect_roles, register, restart, restart_with, role_names, send,
+  settings_for, sign_in, token_of, tokens_for, with_no_server, with_server, with_three_malaxers,
+  with_two_malaxers,
+}
 
 with scenarios
-
-const role_names: List<Str> = ["operator", "crusher", "malaxer", "decanter"]
-
-fn token_of(role: Str) -> Text { "secret-token-of-the-{role}" }
-
-fn flags_for(folder: Str) -> List<Text> { ["--listen", "127.0.0.1:8090", "--data", folder] }
-
-fn tokens_for(owners: [Str]) -> Text {
-  "TOKENS=" + owners.map(owner => "{owner}:{token_of(owner)}").join(",")
-}
-
-// The settings for a mill's first start.
-fn settings_for(owners: [Str]) -> List<Text> {
-  flags_for("records") + ["--new-mill", tokens_for(owners)]
-}
-
-// Starts the server on the mill's records, with these variables changed.
-fn restart(variables: List<Text> = []) { start(flags_for("records") + variables) }
-
-// Starts a new mill's server, with a connection for each role that's signed in and named after it.
-fn with_server(scenario: fn()) {
-  with_no_server(() => {
-    start([])
-    restart()  // After a crash, `simulate` starts the server with the flags that it last had.
-    connect_roles()
-    scenario()
-  })
-}
-
-// Sets up the server's machine, and leaves it to the scenario to start it.
-fn with_no_server(scenario: fn()) {
-  settings = settings_for(role_names)
-  scenarios.run(main, autostart: false, settings: settings.map(setting => setting[..]), scenario)
-}
-
-fn sign_in(connection: Str, role: Str) {
-  expect send(connection, "AUTH {token_of(role)}") == "OK {role}"
-}
-
-fn connect_roles() {
-  for role in role_names { sign_in(role, role) }
-}
-
-fn reconnect_roles() {
-  for role in role_names { close(role) }
-  connect_roles()
-}
-
-// Sends a line on the named connection, which stays open. The reply is empty if none came.
-fn send(connection: Str, line: Str) -> Text {
-  write_bytes(connection, "{line}\n", 10s).bytes().utf8_lossy().trim_end()
-}
-
-fn register(names: [Str]) {
-  for name in names {
-    expect send("operator", "REGISTER {name} Grower of {name}") == "OK registered {name}"
-  }
-}
-
-fn hand_off(station: Str, name: Str, machine: Str) {
-  expect send(station, "HANDOFF {name} {machine}") == "OK granted {name} {machine}"
-}
-
-fn clear(station: Str, name: Str) {
-  expect send(station, "CLEARED {name}") == "OK cleared {name}"
-}
-
-// Takes a waiting lot into a malaxer, and clears the crusher behind it.
-fn bring_to_malaxer(name: Str, malaxer: Str = "malaxer") {
-  hand_off("crusher", name, "crusher")
-  hand_off("crusher", name, malaxer)
-  clear("crusher", name)
-}
 
 // ## Lots
 
@@ -321,33 +255,6 @@ test "anyone can see which lot occupies each machine" {
 
 // ## Several malaxers
 
-// TOKENS has these out of order, and malaxer10 also comes first in the alphabet.
-const other_malaxers: List<Str> = ["malaxer10", "malaxer2"]
-
-// Starts a new mill that has those too, with A17, B4 and C9 waiting.
-fn with_three_malaxers(scenario: fn()) {
-  with_server(() => {
-    send_sigterm()
-    restart([tokens_for(role_names + other_malaxers)])
-    reconnect_roles()
-    for malaxer in other_malaxers { sign_in(malaxer, malaxer) }
-    expect send("operator", "REGISTER A17 Ana Ruiz") == "OK registered A17"
-    register(["B4", "C9"])
-    scenario()
-  })
-}
-
-// Starts that server again with these malaxers beside number 1, and gives each role a new
-// connection.
-fn restart_with(malaxers: List<Str>) {
-  restart([tokens_for(role_names + malaxers)])
-  reconnect_roles()
-  for malaxer in malaxers {
-    close(malaxer)
-    sign_in(malaxer, malaxer)
-  }
-}
-
 test "lots are malaxed side by side, and each is at the stage that's named after its malaxer" {
   with_three_malaxers(() => {
     expect send("grower", "MACHINES") == "OK crusher=- malaxer=- malaxer2=- malaxer10=- decanter=-"
@@ -486,14 +393,6 @@ test "in records from before there were several malaxers, a lot was granted numb
 }
 
 // ## Closing a malaxer
-
-fn close_malaxer(malaxer: Str) {
-  expect send("operator", "CLOSE {malaxer}") == "OK closed {malaxer}"
-}
-
-fn open_malaxer(malaxer: Str) {
-  expect send("operator", "OPEN {malaxer}") == "OK opened {malaxer}"
-}
 
 test "only the operator closes and opens, and only this mill's malaxers" {
   with_three_malaxers(() => {
@@ -653,10 +552,6 @@ test "a day at a mill with three malaxers" {
   })
 }
 
-fn expect_replies(client: Str, exchanges: [(Str, Str)]) {
-  for (line, reply) in exchanges { expect send(client, line) == reply }
-}
-
 fn choose_malaxers() {
   expect_replies("crusher", [
     ("MACHINES", "OK crusher=- malaxer=- malaxer2=- malaxer10=- decanter=-"),
@@ -752,29 +647,6 @@ fn reopen_and_race() {
 }
 
 // ## Discarding a lot
-
-fn discard(name: Str) {
-  expect send("operator", "DISCARD {name}") == "OK discarded {name}"
-}
-
-fn clear_discarded(station: Str, name: Str) {
-  expect send(station, "CLEARED {name}") == "OK cleared {name} discarded"
-}
-
-// Starts a new mill that also has malaxer2, with A17, B4 and C9 waiting.
-fn with_two_malaxers(scenario: fn()) {
-  with_server(() => {
-    send_sigterm()
-    restart([tokens_for(role_names + ["malaxer2"])])
-    reconnect_roles()
-    sign_in("malaxer2", "malaxer2")
-    for (name, grower) in [("A17", "Ana Ruiz"), ("B4", "Bruno Costa"), ("C9", "Carla Dias")] {
-      expect send("operator", "REGISTER {name} {grower}") == "OK registered {name}"
-    }
-
-    scenario()
-  })
-}
 
 // The ticket's cases 1 to 6, each of which goes on from the one before.
 test "a waiting lot is discarded, and the mill gets on with the others" {
@@ -1508,22 +1380,6 @@ test "a shutdown doesn't wait for an idle client" {
 
 // ## Failures
 
-type Interruption = dropped_connections | long_silence | shutdown | crash | power_cut
-
-// Afterward, each role has a new connection.
-fn interrupt(interruption: Interruption) {
-  match interruption {
-    :dropped_connections => {}
-    :long_silence => wait(48h, jumps: 10)
-    :shutdown => send_sigterm()
-    :crash => kill()
-    :power_cut => power_loss()
-  }
-
-  if interruption is :shutdown | :crash | :power_cut { restart() }
-  reconnect_roles()
-}
-
 test "no interruption makes an occupied machine look empty" {
   with_server(() => {
     register(["A", "B", "C"])
@@ -1682,19 +1538,6 @@ type Folder = missing | empty | with_notes
 fn make_folders() {
   main_host().edit_disk(disk => { disk.folders["empty"] = true })
   write_file("with_notes/notes.txt", "Order more crates.")
-}
-
-fn disk_files() -> Map<Text, List<u8>> { main_host().edit_disk(disk => copy disk.files) }
-
-const journal_files: List<Text> = ["records/state.0", "records/state.1"]
-
-// Expects a start with this flag or variable to stop, say why, and change no file.
-fn expect_refused_start(setting: Str, exit_code: Int, message: Str) {
-  (before, since) = (disk_files(), checkpoint())
-  restart([setting])
-  expect since.exit_codes() == [exit_code]
-  expect since.was_logged(message)
-  expect disk_files() == before
 }
 
 test "a restart on a mistyped folder is refused, and doesn't show an occupied machine as empty" {

@@ -1,0 +1,186 @@
+// What the scenes share. A scene runs the real main on a simulated network, disk and clock.
+import server/scenarios {
+  checkpoint, close, kill, main_host, power_loss, send_sigterm, start, wait, write_bytes,
+}
+import ../main
+
+with scenarios
+
+// ## Settings
+
+pub const role_names: List<Str> = ["operator", "crusher", "malaxer", "decanter"]
+
+// TOKENS has these out of order, and malaxer10 also comes first in the alphabet.
+pub const other_malaxers: List<Str> = ["malaxer10", "malaxer2"]
+
+pub fn token_of(role: Str) -> Text { "secret-token-of-the-{role}" }
+
+pub fn flags_for(folder: Str) -> List<Text> { ["--listen", "127.0.0.1:8090", "--data", folder] }
+
+pub fn tokens_for(owners: [Str]) -> Text {
+  "TOKENS=" + owners.map(owner => "{owner}:{token_of(owner)}").join(",")
+}
+
+// The settings for a mill's first start.
+pub fn settings_for(owners: [Str]) -> List<Text> {
+  flags_for("records") + ["--new-mill", tokens_for(owners)]
+}
+
+// ## Clients
+
+// Sends a line on the named connection, which stays open. The reply is empty if none came.
+pub fn send(connection: Str, line: Str) -> Text {
+  write_bytes(connection, "{line}\n", 10s).bytes().utf8_lossy().trim_end()
+}
+
+pub fn expect_replies(client: Str, exchanges: [(Str, Str)]) {
+  for (line, reply) in exchanges { expect send(client, line) == reply }
+}
+
+pub fn sign_in(connection: Str, role: Str) {
+  expect send(connection, "AUTH {token_of(role)}") == "OK {role}"
+}
+
+pub fn connect_roles() {
+  for role in role_names { sign_in(role, role) }
+}
+
+pub fn reconnect_roles() {
+  for role in role_names { close(role) }
+  connect_roles()
+}
+
+// ## Commands that have to be accepted
+
+pub fn register(names: [Str]) {
+  for name in names {
+    expect send("operator", "REGISTER {name} Grower of {name}") == "OK registered {name}"
+  }
+}
+
+pub fn hand_off(station: Str, name: Str, machine: Str) {
+  expect send(station, "HANDOFF {name} {machine}") == "OK granted {name} {machine}"
+}
+
+pub fn clear(station: Str, name: Str) {
+  expect send(station, "CLEARED {name}") == "OK cleared {name}"
+}
+
+pub fn discard(name: Str) {
+  expect send("operator", "DISCARD {name}") == "OK discarded {name}"
+}
+
+pub fn clear_discarded(station: Str, name: Str) {
+  expect send(station, "CLEARED {name}") == "OK cleared {name} discarded"
+}
+
+pub fn close_malaxer(malaxer: Str) {
+  expect send("operator", "CLOSE {malaxer}") == "OK closed {malaxer}"
+}
+
+pub fn open_malaxer(malaxer: Str) {
+  expect send("operator", "OPEN {malaxer}") == "OK opened {malaxer}"
+}
+
+// Takes a waiting lot into a malaxer, and clears the crusher behind it.
+pub fn bring_to_malaxer(name: Str, malaxer: Str = "malaxer") {
+  hand_off("crusher", name, "crusher")
+  hand_off("crusher", name, malaxer)
+  clear("crusher", name)
+}
+
+// ## Starting and stopping
+
+// Sets up the server's machine, and leaves it to the scenario to start it.
+pub fn with_no_server(scenario: fn()) {
+  settings = settings_for(role_names)
+  scenarios.run(
+    main.main,
+    autostart: false,
+    settings: settings.map(setting => setting[..]),
+    scenario,
+  )
+}
+
+// Starts a new mill's server, with a connection for each role that's signed in and named after it.
+pub fn with_server(scenario: fn()) {
+  with_no_server(() => {
+    start([])
+    restart()  // After a crash, `simulate` starts the server with the flags that it last had.
+    connect_roles()
+    scenario()
+  })
+}
+
+// Starts a new mill that also has malaxer2, with A17, B4 and C9 waiting.
+pub fn with_two_malaxers(scenario: fn()) {
+  with_server(() => {
+    send_sigterm()
+    restart([tokens_for(role_names + ["malaxer2"])])
+    reconnect_roles()
+    sign_in("malaxer2", "malaxer2")
+    for (name, grower) in [("A17", "Ana Ruiz"), ("B4", "Bruno Costa"), ("C9", "Carla Dias")] {
+      expect send("operator", "REGISTER {name} {grower}") == "OK registered {name}"
+    }
+
+    scenario()
+  })
+}
+
+// Starts a new mill that has `other_malaxers` too, with A17, B4 and C9 waiting.
+pub fn with_three_malaxers(scenario: fn()) {
+  with_server(() => {
+    send_sigterm()
+    restart([tokens_for(role_names + other_malaxers)])
+    reconnect_roles()
+    for malaxer in other_malaxers { sign_in(malaxer, malaxer) }
+    expect send("operator", "REGISTER A17 Ana Ruiz") == "OK registered A17"
+    register(["B4", "C9"])
+    scenario()
+  })
+}
+
+// Starts the server on the mill's records, with these variables changed.
+pub fn restart(variables: List<Text> = []) { start(flags_for("records") + variables) }
+
+// Starts the server again with these malaxers beside number 1, and gives each role a new
+// connection.
+pub fn restart_with(malaxers: List<Str>) {
+  restart([tokens_for(role_names + malaxers)])
+  reconnect_roles()
+  for malaxer in malaxers {
+    close(malaxer)
+    sign_in(malaxer, malaxer)
+  }
+}
+
+pub type Interruption = dropped_connections | long_silence | shutdown | crash | power_cut
+
+// Afterward, each role has a new connection.
+pub fn interrupt(interruption: Interruption) {
+  match interruption {
+    :dropped_connections => {}
+    :long_silence => wait(48h, jumps: 10)
+    :shutdown => send_sigterm()
+    :crash => kill()
+    :power_cut => power_loss()
+  }
+
+  if interruption is :shutdown | :crash | :power_cut { restart() }
+  reconnect_roles()
+}
+
+// ## Refused starts
+
+pub const journal_files: List<Text> = ["records/state.0", "records/state.1"]
+
+pub fn disk_files() -> Map<Text, List<u8>> { main_host().edit_disk(disk => copy disk.files) }
+
+// Expects a start with this flag or variable to stop, say why, and change no file.
+pub fn expect_refused_start(setting: Str, exit_code: Int, message: Str) {
+  (before, since) = (disk_files(), checkpoint())
+  restart([setting])
+  expect since.exit_codes() == [exit_code]
+  expect since.was_logged(message)
+  expect disk_files() == before
+}
