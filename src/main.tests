@@ -12,8 +12,8 @@ import ./scenes/helpers {
   bring_to_malaxer, clear, clear_discarded, close_malaxer, connect_roles, discard, disk_files,
   expect_refused_start, expect_replies, flags_for, hand_off, interrupt, Interruption, journal_files,
   open_malaxer, other_malaxers, reconnect_roles, register, restart, restart_with, role_names, send,
-  settings_for, sign_in, token_of, tokens_for, with_no_server, with_server, with_three_malaxers,
-  with_two_malaxers,
+  settings_for, sign_in, token_of, tokens_for, waiting_lots, with_malaxers, with_no_server,
+  with_server,
 }
 
 with scenarios
@@ -256,7 +256,7 @@ test "anyone can see which lot occupies each machine" {
 // ## Several malaxers
 
 test "lots are malaxed side by side, and each is at the stage that's named after its malaxer" {
-  with_three_malaxers(() => {
+  with_malaxers(other_malaxers, () => {
     expect send("grower", "MACHINES") == "OK crusher=- malaxer=- malaxer2=- malaxer10=- decanter=-"
     bring_to_malaxer("A17", "malaxer2")
     bring_to_malaxer("B4", "malaxer10")
@@ -283,7 +283,7 @@ test "lots are malaxed side by side, and each is at the stage that's named after
 test "once a lot has a malaxer, any other is the wrong one, however far the lot has gone" {
   (granted, other) =
     each(("malaxer", "malaxer2"), ("malaxer2", "malaxer"), ("malaxer2", "malaxer10"))
-  with_three_malaxers(() => {
+  with_malaxers(other_malaxers, () => {
     for line in ["HANDOFF A17 decanter", "CLEARED A17"] {
       for station in [granted, other] { expect send(station, line) == "ERR too_early A17 waiting" }
     }
@@ -313,7 +313,7 @@ fn expect_wrong_malaxer(name: Str, granted: Str, other: Str) {
 }
 
 test "when malaxers race for the decanter, one wins and the other is told which" {
-  with_three_malaxers(() => {
+  with_malaxers(other_malaxers, () => {
     requests: List<(Str, Str)> = [("malaxer2", "A17"), ("malaxer10", "B4")]
     for (malaxer, name) in requests { bring_to_malaxer(name, malaxer) }
     replies = simulate(
@@ -326,7 +326,7 @@ test "when malaxers race for the decanter, one wins and the other is told which"
 }
 
 test "a start can't leave out a malaxer until its station has cleared it" {
-  with_three_malaxers(() => {
+  with_malaxers(other_malaxers, () => {
     bring_to_malaxer("A17", "malaxer2")
     bring_to_malaxer("B4", "malaxer10")
 
@@ -395,7 +395,7 @@ test "in records from before there were several malaxers, a lot was granted numb
 // ## Closing a malaxer
 
 test "only the operator closes and opens, and only this mill's malaxers" {
-  with_three_malaxers(() => {
+  with_malaxers(other_malaxers, () => {
     close_malaxer("malaxer10")
     for verb in ["CLOSE", "OPEN"] {
       for client in ["grower", "crusher", "malaxer2", "malaxer10"] {
@@ -439,7 +439,7 @@ test "closing only stops new lots, and one that's there goes on as usual" {
 }
 
 test "a malaxer stays closed through a power cut, and a start that leaves it out" {
-  with_three_malaxers(() => {
+  with_malaxers(other_malaxers, () => {
     for malaxer in other_malaxers { close_malaxer(malaxer) }
     power_loss()
     restart_with([])
@@ -456,7 +456,7 @@ test "a malaxer stays closed through a power cut, and a start that leaves it out
 }
 
 test "whatever fails, a closing that races with a handoff is kept, and so is a grant" {
-  with_three_malaxers(() => {
+  with_malaxers(other_malaxers, () => {
     hand_off("crusher", "A17", "crusher")
     requests: List<(Str, Str)> = [
       ("operator", "CLOSE malaxer2"),
@@ -478,7 +478,7 @@ test "whatever fails, a closing that races with a handoff is kept, and so is a g
 // ## Letting the server choose
 
 test "any takes the lowest-numbered malaxer that's open and empty, and says where a lot went" {
-  with_three_malaxers(() => {
+  with_malaxers(other_malaxers, () => {
     expect send("malaxer", "HANDOFF Z any") == "ERR not_allowed"
     expect send("crusher", "HANDOFF Z any") == "ERR unknown_lot Z"
     close_malaxer("malaxer")
@@ -502,7 +502,7 @@ test "any takes the lowest-numbered malaxer that's open and empty, and says wher
 
 test "when any races with its repeat or a named malaxer, the loser is told the winner's" {
   word = each("any", "malaxer2")
-  with_three_malaxers(() => {
+  with_malaxers(other_malaxers, () => {
     hand_off("crusher", "A17", "crusher")
     sign_in("retry", "crusher")
     requests: List<(Str, Str)> = [("crusher", "any"), ("retry", word)]
@@ -521,7 +521,7 @@ test "when any races with its repeat or a named malaxer, the loser is told the w
 }
 
 test "whatever fails, a lot whose requests race goes into one malaxer, and all are told that one" {
-  with_three_malaxers(() => {
+  with_malaxers(other_malaxers, () => {
     hand_off("crusher", "A17", "crusher")
     words: List<Str> = ["any", "malaxer2", "malaxer10"]
     for word in words { sign_in("terminal-{word}", "crusher") }
@@ -543,7 +543,7 @@ test "whatever fails, a lot whose requests race goes into one malaxer, and all a
 
 // The ticket's cases 1 to 6, each of which goes on from the one before.
 test "a day at a mill with three malaxers" {
-  with_three_malaxers(() => {
+  with_malaxers(other_malaxers, () => {
     choose_malaxers()
     fill_and_close_malaxers()
     share_the_decanter()
@@ -650,7 +650,7 @@ fn reopen_and_race() {
 
 // The ticket's cases 1 to 6, each of which goes on from the one before.
 test "a waiting lot is discarded, and the mill gets on with the others" {
-  with_two_malaxers(() => {
+  with_malaxers(["malaxer2"], () => {
     refuse_improper_discards()
     discard_a_waiting_lot()
     refuse_the_discarded_lot()
@@ -723,7 +723,7 @@ fn finish_another_lot() {
 test "a discarded lot occupies each of its machines until that station clears it" {
   route: List<Str> = ["crusher", each("malaxer", "malaxer2"), "decanter"]
   had = route.first_items(each(0..=3))
-  with_three_malaxers(() => {
+  with_malaxers(other_malaxers, () => {
     for i, machine in had { hand_off(route[max(i - 1, 0)], "A17", machine) }
     before = send("operator", "MACHINES")
     discard("A17")
@@ -798,7 +798,7 @@ test "the decanter is told that its lot was discarded, even if it loses the firs
 }
 
 test "a start can't leave out a malaxer that a discarded lot still occupies" {
-  with_three_malaxers(() => {
+  with_malaxers(other_malaxers, () => {
     bring_to_malaxer("A17", "malaxer2")
     discard("A17")
     kill()
@@ -889,7 +889,7 @@ test "records from before lots could be discarded open as they are, and their lo
 
 // The ticket's cases, each of which goes on from the one before.
 test "a station's confirmation waits for the machine that feeds it" {
-  with_two_malaxers(() => {
+  with_malaxers(["malaxer2"], () => {
     confirm_too_soon()
     confirm_in_order()
     confirm_a_discarded_lot_too_soon()
@@ -1855,9 +1855,8 @@ fn compare_with_model(seed: Int, has_discards: Bool) {
   row: List<Str> = ["malaxer", "malaxer2", "malaxer10"]
   names: List<Str> = ["A17", "B4", "C9", "D", "E"]
   var model = Model { malaxers: row.map(it => "{it}") }
-  model.growers =
-    Map.of_pairs([("A17", "Ana Ruiz"), ("B4", "Grower of B4"), ("C9", "Grower of C9")])
-  with_three_malaxers(() => {
+  model.growers = Map.of_pairs(waiting_lots)
+  with_malaxers(other_malaxers, () => {
     while not model.has_finished(names) {
       (name, malaxer) = (names[rng.below(names.size)], row[rng.below(row.size)])
       var requests = requests_for(name, "Ana", malaxer) + [

@@ -112,30 +112,24 @@ pub fn with_server(scenario: fn()) {
   })
 }
 
-// Starts a new mill that also has malaxer2, with A17, B4 and C9 waiting.
-pub fn with_two_malaxers(scenario: fn()) {
+// The lots that `with_malaxers` registers, each with its grower.
+pub const waiting_lots: List<(Text, Text)> = [
+  ("A17", "Ana Ruiz"),
+  ("B4", "Bruno Costa"),
+  ("C9", "Carla Dias"),
+]
+
+// Starts a new mill, adds these malaxers beside number 1, and registers `waiting_lots`.
+pub fn with_malaxers(malaxers: List<Str>, scenario: fn()) {
   with_server(() => {
     send_sigterm()
-    restart([tokens_for(role_names + ["malaxer2"])])
+    restart([tokens_for(role_names + malaxers)])
     reconnect_roles()
-    sign_in("malaxer2", "malaxer2")
-    for (name, grower) in [("A17", "Ana Ruiz"), ("B4", "Bruno Costa"), ("C9", "Carla Dias")] {
+    for malaxer in malaxers { sign_in(malaxer, malaxer) }
+    for (name, grower) in waiting_lots {
       expect send("operator", "REGISTER {name} {grower}") == "OK registered {name}"
     }
 
-    scenario()
-  })
-}
-
-// Starts a new mill that has `other_malaxers` too, with A17, B4 and C9 waiting.
-pub fn with_three_malaxers(scenario: fn()) {
-  with_server(() => {
-    send_sigterm()
-    restart([tokens_for(role_names + other_malaxers)])
-    reconnect_roles()
-    for malaxer in other_malaxers { sign_in(malaxer, malaxer) }
-    expect send("operator", "REGISTER A17 Ana Ruiz") == "OK registered A17"
-    register(["B4", "C9"])
     scenario()
   })
 }
