@@ -10,10 +10,10 @@ import server/scenarios {
 import ./model { Model }
 import ./scenes/helpers {
   bring_to_malaxer, clear, clear_discarded, close_malaxer, connect_roles, discard, disk_files,
-  expect_refused_start, expect_replies, flags_for, hand_off, interrupt, Interruption, journal_files,
-  open_malaxer, other_malaxers, reconnect_roles, register, restart, restart_with, role_names, send,
-  settings_for, sign_in, token_of, tokens_for, waiting_lots, with_malaxers, with_no_server,
-  with_server,
+  expect_missing_malaxer, expect_refused_start, expect_replies, expect_start_to_stop, flags_for,
+  hand_off, interrupt, Interruption, journal_files, open_malaxer, other_malaxers, reconnect_roles,
+  register, restart, restart_with, role_names, send, sign_in, token_of, tokens_for, waiting_lots,
+  with_malaxers, with_no_server, with_server,
 }
 
 with scenarios
@@ -338,11 +338,8 @@ test "a start can't leave out a malaxer until its station has cleared it" {
     kill()
     kept: List<Str> = each([], ["malaxer10"])
     since = checkpoint()
-    restart([tokens_for(role_names + kept)])
-    expect since.exit_codes() == [2]
-    expect since.was_logged("A17 still occupies malaxer2")
+    expect_missing_malaxer("A17", "malaxer2", kept)
     expect since.was_logged("B4 still occupies malaxer10") == kept.is_empty()
-    expect not since.was_logged("listening")
 
     restart_with(other_malaxers)
     expect (send("operator", "MACHINES"), send("operator", "WHERE A17")) == before
@@ -609,10 +606,7 @@ fn share_the_decanter() {
 
 fn leave_out_a_malaxer() {
   send_sigterm()
-  since = checkpoint()
-  restart([tokens_for(role_names + ["malaxer10"])])
-  expect since.exit_codes() == [2]
-  expect since.was_logged("malaxer2") and since.was_logged("A17")
+  expect_missing_malaxer("A17", "malaxer2", kept: ["malaxer10"])
 
   restart_with(other_malaxers)
   clear("malaxer2", "A17")
@@ -802,10 +796,7 @@ test "a start can't leave out a malaxer that a discarded lot still occupies" {
     bring_to_malaxer("A17", "malaxer2")
     discard("A17")
     kill()
-    since = checkpoint()
-    restart([tokens_for(role_names)])
-    expect since.exit_codes() == [2]
-    expect since.was_logged("A17 still occupies malaxer2")
+    expect_missing_malaxer("A17", "malaxer2", kept: [])
   })
 }
 
@@ -958,15 +949,13 @@ fn blank_the_records() {
   send_sigterm()
   kept = disk_files()
   for file in journal_files { write_file(file, "\n") }
-  for setting in ["DATA_THERE=0", "DATA_THERE=0", "DATA_THERE=1"] {
-    expect_refused_start(setting, 4, "damaged")
-  }
-
-  expect_refused_start("--new-mill", 2, "already has records")
+  settings: List<Text> = each([], ["DATA_THERE=1"])
+  for _ in 0..2 { expect_refused_start(settings, 4, "damaged") }
+  expect_refused_start(settings + ["--new-mill"], 2, "already has records")
   write_file("records/state.1", "")
-  expect_refused_start("DATA_THERE=0", 4, "damaged")
+  expect_refused_start(settings, 4, "damaged")
   remove_file("records/state.1")
-  expect_refused_start("DATA_THERE=0", 4, "damaged")
+  expect_refused_start(settings, 4, "damaged")
 
   for file in journal_files { write_file(file, kept[file]) }
   restart_with(["malaxer2"])
@@ -1005,10 +994,7 @@ test "records in which the decanter confirmed early open as they are, and the re
     for (name, bytes) in early_confirmation_records { restore_file(name, bytes) }
 
     // A lot occupies its machines even when it's done.
-    since = checkpoint()
-    restart()
-    expect since.exit_codes() == [2]
-    expect since.was_logged("B4 still occupies malaxer2")
+    expect_missing_malaxer("B4", "malaxer2", kept: [])
 
     restart([tokens_for(role_names + ["malaxer2"])])
     connect_roles()
@@ -1079,12 +1065,7 @@ test "the server doesn't start unless the tokens are for the four roles, and mal
     ["operator", "crusher", "malaxer", "decanter", "malaxer13"],
     ["operator", "crusher", "malaxer2", "decanter"],
   )
-  settings = settings_for(owners)
-  scenarios.run(main, autostart: false, settings: settings.map(setting => setting[..]), () => {
-    since = checkpoint()
-    start([])
-    expect since.exit_codes() == [2]
-  })
+  with_no_server(() => expect_refused_start(["--new-mill", tokens_for(owners)], 2, "must name"))
 }
 
 // ## What protects a role
@@ -1150,10 +1131,7 @@ test "a short token stops a restart too, and leaves the records as they were" {
   token = "x".repeat(each(1, 15))
   with_server(() => {
     send_sigterm()
-    (before, since) = (disk_files(), checkpoint())
-    restart([tokens_with("operator", token)])
-    expect since.exit_codes() == [2]
-    expect disk_files() == before
+    expect_refused_start([tokens_with("operator", token)], 2, "operator")
   })
 }
 
@@ -1162,8 +1140,7 @@ test "a token that's written in its role's place stops the start, and isn't logg
   setting = each("{token}:crusher", "{token}", "\{\"crusher\":\"{token}\"}", "\{\"{token}\":")
   with_no_server(() => {
     since = checkpoint()
-    start(["TOKENS={setting}"])
-    expect since.exit_codes() == [2]
+    expect_refused_start(["--new-mill", "TOKENS={setting}"], 2, "TOKENS")
     expect since.places_reached(token) == []
   })
 }
@@ -1183,12 +1160,10 @@ test "a token of 15 or 1,020 bytes stops the start, and one of 16 or 1,019 signs
   owner = each("malaxer", "malaxer12")
   with_no_server(() => {
     since = checkpoint()
-    start([tokens_with(owner, wrong)])
-    expect since.exit_codes() == [2]
-    expect since.was_logged(owner)
+    expect_refused_start(["--new-mill", tokens_with(owner, wrong)], 2, owner)
     expect since.places_reached(wrong.first_bytes(15)) == []
 
-    start([tokens_with(owner, right)])
+    restart(["--new-mill", tokens_with(owner, right)])
     expect send("terminal", "AUTH {right}{each("", "\r")}") == "OK {owner}"
   })
 }
@@ -1197,9 +1172,8 @@ test "a token of 15 or 1,020 bytes stops the start, and one of 16 or 1,019 signs
 test "a token that makes its AUTH line look like HTTP stops the start" {
   with_no_server(() => {
     since = checkpoint()
-    start([tokens_with("crusher", "a-long-enough-word HTTP/1.1")])
-    expect since.exit_codes() == [2]
-    expect since.was_logged("crusher")
+    tokens = tokens_with("crusher", "a-long-enough-word HTTP/1.1")
+    expect_refused_start(["--new-mill", tokens], 2, "crusher")
     expect since.places_reached("a-long-enough-word") == []
   })
 }
@@ -1232,13 +1206,13 @@ fn check_start(listing: Listing) {
   }
 
   with_no_server(() => {
-    since = checkpoint()
-    start(["TOKENS={tokens}"])
+    settings: List<Text> = ["--new-mill", "TOKENS={tokens}"]
     if 16 <= token.size <= 1_019 and listing.ending is not :protocol {
+      restart(settings)
       expect send("terminal", "AUTH {token}") == "OK {owner}"
     } else {
-      expect since.exit_codes() == [2]
-      expect disk_files().is_empty()
+      since = checkpoint()
+      expect_refused_start(settings, 2, owner)
       expect role_names.filter(role => since.was_logged(role)) == [owner]
       expect since.places_reached("qq") == []
       expect since.places_reached("secret-token") == []
@@ -1546,36 +1520,21 @@ test "a restart on a mistyped folder is refused, and doesn't show an occupied ma
     hand_off("crusher", "B4", "crusher")
     send_sigterm()
 
-    since = checkpoint()
-    start(flags_for("recrods"))
+    expect_refused_start([], 2, "--new-mill", folder: "recrods")
     expect send("grower", "MACHINES") == ""
-    expect since.exit_codes() == [2]
-    expect since.was_logged("--new-mill")
   })
 }
 
 test "with DATA_THERE, a start on the wrong folder doesn't present an empty mill, flag or not" {
-  flags: List<Text> = each([], ["--new-mill"])
-  with_no_server(() => {
-    since = checkpoint()
-    start(flags_for("records") + flags + ["DATA_THERE=1"])
-    expect since.exit_codes() == [2]
-    expect disk_files().is_empty()
-  })
+  (flags, message): (List<Text>, Str) = each(([], "has no records"), (["--new-mill"], "DATA_THERE"))
+  with_no_server(() => expect_refused_start(flags + ["DATA_THERE=1"], 2, message))
 }
 
 test "a folder with no records is refused again and again, until the mill is called new" {
   folder = each(Folder.all).name
   with_no_server(() => {
     make_folders()
-    before = disk_files()
-    for _ in 0..2 {
-      since = checkpoint()
-      start(flags_for(folder))
-      expect since.exit_codes() == [2]
-      expect since.was_logged("--new-mill")
-      expect disk_files() == before
-    }
+    for _ in 0..2 { expect_refused_start([], 2, "--new-mill", folder) }
 
     start(flags_for(folder) + ["--new-mill"])
     expect send("grower", "MACHINES") == "OK crusher=- malaxer=- decanter=-"
@@ -1588,11 +1547,7 @@ test "--new-mill can't be left in a start script, and leaves the records as they
     hand_off("crusher", "B4", "crusher")
     send_sigterm()
 
-    (before, since) = (disk_files(), checkpoint())
-    start(flags_for("records") + ["--new-mill"])
-    expect since.exit_codes() == [2]
-    expect since.was_logged("already has records")
-    expect disk_files() == before
+    expect_refused_start(["--new-mill"], 2, "already has records")
 
     restart()
     expect send("grower", "MACHINES") == "OK crusher=B4 malaxer=- decanter=-"
@@ -1626,7 +1581,7 @@ test "whatever fails in a first start, the mill then starts as README.md says" {
         and left.all(contents => contents.size <= first_write.size)
         and left[0] != first_write.bytes {
       expect not first.was_logged("listening")
-      expect_refused_start("DATA_THERE=0", 4, "damaged")
+      expect_refused_start([], 4, "damaged")
       for file in journal_files { remove_file(file) }
     }
 
@@ -1634,7 +1589,7 @@ test "whatever fails in a first start, the mill then starts as README.md says" {
     restart()
     if since.was_logged("has no records") {
       expect since.exit_codes() == [2]
-      start(flags_for("records") + ["--new-mill"])
+      restart(["--new-mill"])
     }
 
     expect send("grower", "MACHINES") == "OK crusher=- malaxer=- decanter=-"
@@ -1644,11 +1599,9 @@ test "whatever fails in a first start, the mill then starts as README.md says" {
 test "the empty files that a first start leaves if it's cut short aren't records" {
   with_no_server(() => {
     for file in ["state.0", "state.1"] { write_file("records/{file}", "") }
-    since = checkpoint()
-    restart()
-    expect since.exit_codes() == [2]
+    expect_refused_start([], 2, "has no records")
 
-    start(flags_for("records") + ["--new-mill"])
+    restart(["--new-mill"])
     expect send("grower", "MACHINES") == "OK crusher=- malaxer=- decanter=-"
   })
 }
@@ -1657,26 +1610,28 @@ test "a first start that's cut short just after the store's first write has made
   with_no_server(() => {
     write_file("records/state.0", first_write)
     write_file("records/state.1", "")
-    expect_refused_start("--new-mill", 2, "already has records")
+    expect_refused_start(["--new-mill"], 2, "already has records")
     restart()
     expect send("grower", "MACHINES") == "OK crusher=- malaxer=- decanter=-"
   })
 }
 
 test "records that have lost either file aren't taken for none, and the crusher never looks empty" {
-  (file, exit_codes, machines): (Str, List<Int>, Str) =
-    each(("state.0", [2], "OK crusher=B4 malaxer=- decanter=-"), ("state.1", [2, 4], ""))
+  file = each("state.0", "state.1")
   with_server(() => {
     register(["B4"])
     hand_off("crusher", "B4", "crusher")
     send_sigterm()
     remove_file("records/{file}")
 
-    since = checkpoint()
-    start(flags_for("records") + ["--new-mill"])
-    restart()
-    expect since.exit_codes() == exit_codes
-    expect send("grower", "MACHINES") == machines
+    expect_refused_start(["--new-mill"], 2, "already has records")
+    if file == "state.0" {
+      restart()
+      expect send("grower", "MACHINES") == "OK crusher=B4 malaxer=- decanter=-"
+    } else {
+      expect_start_to_stop([], 4, "damaged")
+      expect send("grower", "MACHINES") == ""
+    }
   })
 }
 
@@ -1703,6 +1658,7 @@ fn damage_file(file: Text, damage: Damage) {
   write_file(file, contents[..damage.size])
 }
 
+// A missing file counts as empty, since the store makes it even when it refuses the other.
 fn journal_contents() -> List<List<u8>> {
   files = disk_files()
   journal_files.map(file => files.get(file) else [])
@@ -1717,11 +1673,15 @@ fn check_starts_after(damages: [Damage; 2], was_killed: Bool) {
 
     before = journal_contents()
     has_anything = before.any(contents => not contents.is_empty())
-    since = checkpoint()
-    for setting in ["DATA_THERE=0", "DATA_THERE=1", "DATA_THERE=0"] { restart([setting]) }
-    expect since.exit_codes() == if has_anything { [4, 4, 4] } else { [2, 2, 2] }
+    (exit_code, message) = if has_anything { (4, "damaged") } else { (2, "has no records") }
+    for setting in ["DATA_THERE=0", "DATA_THERE=1", "DATA_THERE=0"] {
+      expect_start_to_stop([setting], exit_code, message)
+    }
+
     expect journal_contents() == before
-    if has_anything { expect_refused_start("--new-mill", 2, "already has records") }
+    if has_anything {
+      expect_refused_start(["--new-mill"], 2, "already has records")
+    }
   })
 }
 
@@ -1750,6 +1710,16 @@ data Attempt {
 
 type Attempts = List<Attempt> where it.size <= 6
 
+// Returns what the start should be refused with, or none if it should serve.
+fn refusal_of(attempt: Attempt, was_begun: Bool) -> Str? {
+  match (attempt.says_new, was_begun) {
+    (false, true) => none
+    (false, false) => "--new-mill"
+    (true, true) => "already has records"
+    (true, false) => if attempt.data_there { "DATA_THERE" } else { none }
+  }
+}
+
 // `mills` has each folder whose mill the owner has begun, with what's in its crusher.
 test "a start serves only a mill that's called new, or one that was begun in that folder" (
   attempts: Attempts,
@@ -1758,26 +1728,15 @@ test "a start serves only a mill that's called new, or one that was begun in tha
   with_no_server(() => {
     make_folders()
     for attempt in attempts {
-      var settings = flags_for(attempt.folder.name)
-      settings.push(if attempt.data_there { "DATA_THERE=1" } else { "DATA_THERE=0" })
+      var settings: List<Text> = [if attempt.data_there { "DATA_THERE=1" } else { "DATA_THERE=0" }]
       if attempt.says_new { settings.push("--new-mill") }
-      since = checkpoint()
-      start(settings)
-
-      was_begun = mills.has(attempt.folder)
-      may_serve = if attempt.says_new {
-        not was_begun and not attempt.data_there
-      } else {
-        was_begun
-      }
-
-      if not may_serve {
-        expect since.exit_codes() == [2]
-        if not attempt.says_new { expect since.was_logged("--new-mill") }
-        if was_begun { expect since.was_logged("already has records") }
+      if refusal_of(attempt, was_begun: mills.has(attempt.folder)) is some(message) {
+        expect_refused_start(settings, 2, message, attempt.folder.name)
         continue
       }
 
+      since = checkpoint()
+      start(flags_for(attempt.folder.name) + settings)
       expect since.exit_codes() == []
       edit occupant = mills.get_or_insert(attempt.folder, "-")
       connect_roles()
@@ -1887,10 +1846,9 @@ fn compare_with_model(seed: Int, has_discards: Bool) {
 
 // Tries a start with just these beside number 1, and falls back on the malaxers that it last had.
 fn restart_with_fewer(edit model: Model, kept: List<Str>) {
-  if other_malaxers.any(it => not kept.has(it) and model.occupant(it) is not none) {
-    since = checkpoint()
-    restart([tokens_for(role_names + kept)])
-    expect since.exit_codes() == [2]
+  missing = other_malaxers.first_where(it => not kept.has(it) and model.occupant(it) is not none)
+  if missing is some(malaxer) and model.occupant(malaxer) is some(name) {
+    expect_missing_malaxer(name, malaxer, kept)
   } else {
     model.malaxers = (["malaxer"] + kept).map(it => "{it}")
   }

@@ -21,11 +21,6 @@ pub fn tokens_for(owners: [Str]) -> Text {
   "TOKENS=" + owners.map(owner => "{owner}:{token_of(owner)}").join(",")
 }
 
-// The settings for a mill's first start.
-pub fn settings_for(owners: [Str]) -> List<Text> {
-  flags_for("records") + ["--new-mill", tokens_for(owners)]
-}
-
 // ## Clients
 
 // Sends a line on the named connection, which stays open. The reply is empty if none came.
@@ -93,7 +88,7 @@ pub fn bring_to_malaxer(name: Str, malaxer: Str = "malaxer") {
 
 // Sets up the server's machine, and leaves it to the scenario to start it.
 pub fn with_no_server(scenario: fn()) {
-  settings = settings_for(role_names)
+  settings = flags_for("records") + ["--new-mill", tokens_for(role_names)]
   scenarios.run(
     main.main,
     autostart: false,
@@ -134,8 +129,9 @@ pub fn with_malaxers(malaxers: List<Str>, scenario: fn()) {
   })
 }
 
-// Starts the server on the mill's records, with these variables changed.
-pub fn restart(variables: List<Text> = []) { start(flags_for("records") + variables) }
+// Starts the server on the mill's records, with these flags and variables. A variable keeps its
+// value in later starts, but a flag doesn't.
+pub fn restart(settings: List<Text> = []) { start(flags_for("records") + settings) }
 
 // Starts the server again with these malaxers beside number 1, and gives each role a new
 // connection.
@@ -170,11 +166,34 @@ pub const journal_files: List<Text> = ["records/state.0", "records/state.1"]
 
 pub fn disk_files() -> Map<Text, List<u8>> { main_host().edit_disk(disk => copy disk.files) }
 
-// Expects a start with this flag or variable to stop, say why, and change no file.
-pub fn expect_refused_start(setting: Str, exit_code: Int, message: Str) {
-  (before, since) = (disk_files(), checkpoint())
-  restart([setting])
+// Expects a start with these flags and variables to stop, and to say why.
+pub fn expect_start_to_stop(
+  settings: List<Text>,
+  exit_code: Int,
+  message: Str,
+  folder: Str = "records",
+) {
+  since = checkpoint()
+  start(flags_for(folder) + settings)
   expect since.exit_codes() == [exit_code]
   expect since.was_logged(message)
+  expect not since.was_logged("listening")
+}
+
+// Also expects it to change no file, as a start does that stops before it opens the records.
+pub fn expect_refused_start(
+  settings: List<Text>,
+  exit_code: Int,
+  message: Str,
+  folder: Str = "records",
+) {
+  before = disk_files()
+  expect_start_to_stop(settings, exit_code, message, folder)
   expect disk_files() == before
+}
+
+// Expects a start with just the `kept` malaxers beside number 1 to stop, since this lot occupies
+// another.
+pub fn expect_missing_malaxer(name: Str, malaxer: Str, kept: List<Str>) {
+  expect_start_to_stop([tokens_for(role_names + kept)], 2, "{name} still occupies {malaxer}")
 }
