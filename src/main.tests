@@ -10,10 +10,10 @@ import server/scenarios {
 import ./model { Model }
 import ./scenes/helpers {
   bring_to_malaxer, clear, clear_discarded, close_malaxer, connect_roles, discard, disk_files,
-  expect_missing_malaxer, expect_refused_start, expect_replies, expect_start_to_stop, flags_for,
-  hand_off, interrupt, Interruption, journal_files, open_malaxer, other_malaxers, reconnect_roles,
-  register, restart, restart_with, role_names, send, sign_in, token_of, tokens_for, waiting_lots,
-  with_malaxers, with_no_server, with_server,
+  expect_missing_malaxer, expect_refused_start, expect_replies, expect_start_to_stop,
+  expect_wrong_malaxer, flags_for, hand_off, interrupt, Interruption, journal_files, open_malaxer,
+  other_malaxers, reconnect_roles, register, restart, restart_with, role_names, send, sign_in,
+  token_of, tokens_for, waiting_lots, with_malaxers, with_no_server, with_server,
 }
 
 with scenarios
@@ -302,16 +302,6 @@ test "once a lot has a malaxer, any other is the wrong one, however far the lot 
   })
 }
 
-fn expect_wrong_malaxer(name: Str, granted: Str, other: Str) {
-  before = send("operator", "MACHINES")
-  refusal = "ERR wrong_malaxer {name} {granted}"
-  expect send("crusher", "HANDOFF {name} {other}") == refusal
-  expect send(other, "HANDOFF {name} decanter") == refusal
-  expect send(other, "CLEARED {name}") == refusal
-  expect send(other, "HANDOFF {name} {other}") == "ERR not_allowed"
-  expect send("operator", "MACHINES") == before
-}
-
 test "when malaxers race for the decanter, one wins and the other is told which" {
   with_malaxers(other_malaxers, () => {
     requests: List<(Str, Str)> = [("malaxer2", "A17"), ("malaxer10", "B4")]
@@ -355,37 +345,6 @@ test "a start can't leave out a malaxer until its station has cleared it" {
       == "OK crusher=- malaxer=- malaxer2={if has_moved_on { "-" } else { "A17" }} decanter=B4"
     expect send("crusher", "HANDOFF B4 malaxer10") == "ERR bad_arguments"
     expect send("crusher", "HANDOFF B4 malaxer") == "ERR wrong_malaxer B4 malaxer10"
-  })
-}
-
-// The last build that knew just one malaxer wrote these. A17 is done, B4 is in the malaxer and C9
-// is waiting. The zeros that end state.1 were cut off, to keep it small.
-const old_records = embed "../test/one-malaxer-records/"
-const old_journal_size = 69_632
-
-fn restore_file(name: Str, bytes: [u8]) {
-  var contents = copy bytes
-  if name == "state.1" { contents.grow_to(old_journal_size, 0) }
-  write_file("records/{name}", contents)
-}
-
-test "in records from before there were several malaxers, a lot was granted number 1" {
-  with_no_server(() => {
-    for (name, bytes) in old_records { restore_file(name, bytes) }
-    restart([tokens_for(role_names + ["malaxer2"])])
-    connect_roles()
-    sign_in("malaxer2", "malaxer2")
-    expect send("grower", "MACHINES") == "OK crusher=- malaxer=B4 malaxer2=- decanter=-"
-    expect send("grower", "WHERE B4") == "OK B4 malaxer Bruno Costa"
-    expect send("malaxer2", "CLEARED A17") == "ERR wrong_malaxer A17 malaxer"
-    expect send("malaxer", "CLEARED A17") == "ERR already_cleared A17 malaxer"
-    expect_wrong_malaxer("B4", "malaxer", "malaxer2")
-
-    bring_to_malaxer("C9", "malaxer2")
-    hand_off("malaxer", "B4", "decanter")
-    power_loss()
-    restart_with(["malaxer2"])
-    expect send("operator", "MACHINES") == "OK crusher=- malaxer=B4 malaxer2=C9 decanter=B4"
   })
 }
 
@@ -851,31 +810,6 @@ test "nobody is told of a discard that a power cut could still undo" {
   })
 }
 
-// The last build that couldn't discard wrote these, and they're cut like `old_records`. A17 is
-// done, B4 is in malaxer2 and hasn't cleared the crusher, and C9 is waiting.
-const pre_discard_records = embed "../test/pre-discard-records/"
-
-test "records from before lots could be discarded open as they are, and their lots can be" {
-  with_no_server(() => {
-    for (name, bytes) in pre_discard_records { restore_file(name, bytes) }
-    restart([tokens_for(role_names + ["malaxer2"])])
-    connect_roles()
-    sign_in("malaxer2", "malaxer2")
-    expect_replies("operator", [
-      ("MACHINES", "OK crusher=B4 malaxer=- malaxer2=B4 decanter=- closed=malaxer"),
-      ("WHERE B4", "OK B4 malaxer2 Bruno Costa"),
-      ("DISCARD A17", "ERR already_done A17"),
-      ("DISCARD B4", "OK discarded B4"),
-    ])
-
-    power_loss()
-    restart_with(["malaxer2"])
-    expect send("grower", "WHERE B4") == "OK B4 discarded Bruno Costa"
-    for station in ["crusher", "malaxer2"] { clear_discarded(station, "B4") }
-    bring_to_malaxer("C9", "malaxer2")
-  })
-}
-
 // ## Confirming in order
 
 // The ticket's cases, each of which goes on from the one before.
@@ -982,30 +916,6 @@ test "when a lot's confirmations race, no machine is freed ahead of the one that
       expect refusals == ["ERR still_in A crusher", "ERR still_in A malaxer"]
       expect machines == "OK crusher=- malaxer=A decanter=A"
     }
-  })
-}
-
-// The last build that let a station confirm ahead of its feeder wrote these, and they're cut like
-// `old_records`. B4 is done, and still occupies the crusher and malaxer2.
-const early_confirmation_records = embed "../test/early-confirmation-records/"
-
-test "records in which the decanter confirmed early open as they are, and the rest go in order" {
-  with_no_server(() => {
-    for (name, bytes) in early_confirmation_records { restore_file(name, bytes) }
-
-    // A lot occupies its machines even when it's done.
-    expect_missing_malaxer("B4", "malaxer2", kept: [])
-
-    restart([tokens_for(role_names + ["malaxer2"])])
-    connect_roles()
-    sign_in("malaxer2", "malaxer2")
-    register(["C9"])
-    expect send("crusher", "HANDOFF C9 crusher") == "ERR occupied crusher B4"
-    expect send("grower", "WHERE B4") == "OK B4 done Bruno Costa"
-    expect send("decanter", "CLEARED B4") == "ERR already_cleared B4 decanter"
-    expect send("malaxer2", "CLEARED B4") == "ERR still_in B4 crusher"
-    for station in ["crusher", "malaxer2"] { clear(station, "B4") }
-    bring_to_malaxer("C9", "malaxer2")
   })
 }
 

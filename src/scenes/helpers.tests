@@ -84,6 +84,19 @@ pub fn bring_to_malaxer(name: Str, malaxer: Str = "malaxer") {
   clear("crusher", name)
 }
 
+// ## Commands that have to be refused
+
+// Expects each request about this lot that's to or from the `other` malaxer to change nothing.
+pub fn expect_wrong_malaxer(name: Str, granted: Str, other: Str) {
+  before = send("operator", "MACHINES")
+  refusal = "ERR wrong_malaxer {name} {granted}"
+  expect send("crusher", "HANDOFF {name} {other}") == refusal
+  expect send(other, "HANDOFF {name} decanter") == refusal
+  expect send(other, "CLEARED {name}") == refusal
+  expect send(other, "HANDOFF {name} {other}") == "ERR not_allowed"
+  expect send("operator", "MACHINES") == before
+}
+
 // ## Starting and stopping
 
 // Sets up the server's machine, and leaves it to the scenario to start it.
