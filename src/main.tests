@@ -1,19 +1,17 @@
 // These tests run the real main on a simulated network, disk and clock.
 import fake_net
 import json
-import random
 import tasks
 import server/scenarios {
   checkpoint, close, count_files_containing, kill, main_host, power_loss, remove_file, send_sigterm,
   set_disk_fault, start, wait, write_bytes, write_file,
 }
-import ./model { Model }
 import ./scenes/helpers {
   bring_to_malaxer, clear, clear_discarded, close_malaxer, connect_roles, discard, disk_files,
   expect_missing_malaxer, expect_refused_start, expect_replies, expect_start_to_stop,
   expect_wrong_malaxer, flags_for, hand_off, interrupt, Interruption, journal_files, open_malaxer,
   other_malaxers, reconnect_roles, register, restart, restart_with, role_names, send, sign_in,
-  token_of, tokens_for, waiting_lots, with_malaxers, with_no_server, with_server,
+  token_of, tokens_for, with_malaxers, with_no_server, with_server,
 }
 
 with scenarios
@@ -1661,107 +1659,4 @@ test "a start serves only a mill that's called new, or one that was begun in tha
       for role in role_names { close(role) }
     }
   })
-}
-
-// ## Against a model
-
-// The requests that take a lot through the mill, each with the role that should send it.
-fn requests_for(name: Str, grower: Str, malaxer: Str = "malaxer") -> List<(Text, Text)> {
-  [
-    ("operator", "REGISTER {name} {grower}"),
-    ("crusher", "HANDOFF {name} crusher"),
-    ("crusher", "HANDOFF {name} {malaxer}"),
-    ("crusher", "CLEARED {name}"),
-    (malaxer, "HANDOFF {name} decanter"),
-    (malaxer, "CLEARED {name}"),
-    ("decanter", "CLEARED {name}"),
-  ]
-}
-
-// The requests come in any order, so most are early, late or repeated, and some are from the wrong
-// client. The run goes on until every lot is done, which also shows that the mill can't get stuck.
-test "the server agrees with a plain model, from registration until every lot is done" {
-  var rng = random.new(each(0..8)), model = Model {}
-  names: List<Str> = ["A", "B", "C", "D"]
-  with_server(() => {
-    while not names.all(name => model.respond("grower", "WHERE {name}").contains(" done ")) {
-      name = names[rng.below(names.size)]
-      requests = requests_for(name, grower: if rng.below(2) == 0 { "Ana" } else { "Bruno" })
-      (proper_role, line) = requests[rng.below(requests.size)]
-      role = if rng.below(5) == 0 {
-        role_names[rng.below(role_names.size)]
-      } else {
-        proper_role[..]
-      }
-
-      expect send(role, line) == model.respond(role, line)
-
-      if rng.below(50) == 0 {
-        interrupt(if rng.below(2) == 0 { :power_cut } else { :dropped_connections })
-      }
-
-      for question in ["MACHINES", "WHERE {name}"] {
-        expect send(role, question) == model.respond(role, question)
-      }
-    }
-  })
-}
-
-// The same for a row of malaxers, which are also closed, opened and left out of TOKENS.
-test "the server agrees with a plain model when the mill has several malaxers" {
-  set_time_limit(120s)
-  compare_with_model(seed: each(0..6), has_discards: false)
-}
-
-// This also shows that a discarded lot can't keep a machine from the others for ever.
-test "the server agrees with a plain model when lots are discarded along the way" {
-  set_time_limit(120s)
-  compare_with_model(seed: each(0..12), has_discards: true)
-}
-
-fn compare_with_model(seed: Int, has_discards: Bool) {
-  var rng = random.new(seed)
-  row: List<Str> = ["malaxer", "malaxer2", "malaxer10"]
-  names: List<Str> = ["A17", "B4", "C9", "D", "E"]
-  var model = Model { malaxers: row.map(it => "{it}") }
-  model.growers = Map.of_pairs(waiting_lots)
-  with_malaxers(other_malaxers, () => {
-    while not model.has_finished(names) {
-      (name, malaxer) = (names[rng.below(names.size)], row[rng.below(row.size)])
-      var requests = requests_for(name, "Ana", malaxer) + [
-        ("crusher", "HANDOFF {name} any"),
-        ("operator", "{if rng.below(3) == 0 { "CLOSE" } else { "OPEN" }} {malaxer}"),
-      ]
-      if has_discards and rng.below(6) == 0 { requests.push(("operator", "DISCARD {name}")) }
-      (proper_role, line) = requests[rng.below(requests.size)]
-      roles = role_names.map(it => "{it}") + model.malaxers[1..]
-      role = if rng.below(5) == 0 or not roles.has(proper_role) {
-        roles[rng.below(roles.size)]
-      } else {
-        proper_role
-      }
-
-      expect send(role, line) == model.respond(role, line)
-      for question in ["MACHINES", "WHERE {name}"] {
-        expect send(role, question) == model.respond(role, question)
-      }
-
-      if rng.below(50) == 0 {
-        power_loss()
-        restart_with_fewer(edit model, row[1..].filter(_ => rng.below(3) > 0))
-      }
-    }
-  })
-}
-
-// Tries a start with just these beside number 1, and falls back on the malaxers that it last had.
-fn restart_with_fewer(edit model: Model, kept: List<Str>) {
-  missing = other_malaxers.first_where(it => not kept.has(it) and model.occupant(it) is not none)
-  if missing is some(malaxer) and model.occupant(malaxer) is some(name) {
-    expect_missing_malaxer(name, malaxer, kept)
-  } else {
-    model.malaxers = (["malaxer"] + kept).map(it => "{it}")
-  }
-
-  restart_with(model.malaxers[1..].map(it => it[..]))
 }

@@ -120,21 +120,11 @@ pub fn with_server(scenario: fn()) {
   })
 }
 
-// The lots that `with_malaxers` registers, each with its grower.
-pub const waiting_lots: List<(Text, Text)> = [
-  ("A17", "Ana Ruiz"),
-  ("B4", "Bruno Costa"),
-  ("C9", "Carla Dias"),
-]
-
-// Starts a new mill, adds these malaxers beside number 1, and registers `waiting_lots`.
+// Starts a new mill that also has these malaxers, with A17, B4 and C9 waiting.
 pub fn with_malaxers(malaxers: List<Str>, scenario: fn()) {
   with_server(() => {
-    send_sigterm()
-    restart([tokens_for(role_names + malaxers)])
-    reconnect_roles()
-    for malaxer in malaxers { sign_in(malaxer, malaxer) }
-    for (name, grower) in waiting_lots {
+    add_malaxers(malaxers)
+    for (name, grower) in [("A17", "Ana Ruiz"), ("B4", "Bruno Costa"), ("C9", "Carla Dias")] {
       expect send("operator", "REGISTER {name} {grower}") == "OK registered {name}"
     }
 
@@ -145,6 +135,14 @@ pub fn with_malaxers(malaxers: List<Str>, scenario: fn()) {
 // Starts the server on the mill's records, with these flags and variables. A variable keeps its
 // value in later starts, but a flag doesn't.
 pub fn restart(settings: List<Text> = []) { start(flags_for("records") + settings) }
+
+// Restarts a mill that has only malaxer number 1 with these too, and signs their stations in.
+pub fn add_malaxers(malaxers: List<Str>) {
+  send_sigterm()
+  restart([tokens_for(role_names + malaxers)])
+  reconnect_roles()
+  for malaxer in malaxers { sign_in(malaxer, malaxer) }
+}
 
 // Starts the server again with these malaxers beside number 1, and gives each role a new
 // connection.
