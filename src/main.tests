@@ -11,7 +11,7 @@ import ./scenes/helpers {
   expect_missing_malaxer, expect_refused_start, expect_replies, expect_start_to_stop,
   expect_wrong_malaxer, flags_for, hand_off, interrupt, Interruption, journal_files, open_malaxer,
   other_malaxers, reconnect_roles, register, restart, restart_with, role_names, send, sign_in,
-  token_of, tokens_for, with_malaxers, with_no_server, with_server,
+  three_malaxers, token_of, tokens_for, with_malaxers, with_no_server, with_server,
 }
 
 with scenarios
@@ -253,6 +253,18 @@ test "anyone can see which lot occupies each machine" {
 
 // ## Several malaxers
 
+// Starts a mill in which A17 is in malaxer2, B4 is in malaxer10 and C9 is in the crusher, and then
+// closes these malaxers.
+fn with_busy_malaxers(closed: List<Str>, scenario: fn()) {
+  with_malaxers(other_malaxers, () => {
+    bring_to_malaxer("A17", "malaxer2")
+    bring_to_malaxer("B4", "malaxer10")
+    hand_off("crusher", "C9", "crusher")
+    for malaxer in closed { close_malaxer(malaxer) }
+    scenario()
+  })
+}
+
 test "lots are malaxed side by side, and each is at the stage that's named after its malaxer" {
   with_malaxers(other_malaxers, () => {
     expect send("grower", "MACHINES") == "OK crusher=- malaxer=- malaxer2=- malaxer10=- decanter=-"
@@ -275,6 +287,25 @@ test "lots are malaxed side by side, and each is at the stage that's named after
     restart_with(other_malaxers)
     expect send("operator", "MACHINES")
       == "OK crusher=C9 malaxer=C9 malaxer2=A17 malaxer10=- decanter=B4"
+  })
+}
+
+test "a lot that names its malaxer is told that one by every later request" {
+  with_malaxers(other_malaxers, () => {
+    expect_replies("crusher", [
+      ("MACHINES", "OK crusher=- malaxer=- malaxer2=- malaxer10=- decanter=-"),
+      ("HANDOFF A17 any", "ERR too_early A17 waiting"),
+      ("HANDOFF A17 crusher", "OK granted A17 crusher"),
+      ("HANDOFF A17 malaxer3", "ERR bad_arguments"),
+      ("HANDOFF A17 malaxer1", "ERR bad_arguments"),
+      ("HANDOFF A17 malaxer2", "OK granted A17 malaxer2"),
+      ("HANDOFF A17 any", "ERR already_granted A17 malaxer2"),
+      ("HANDOFF A17 malaxer", "ERR wrong_malaxer A17 malaxer2"),
+      ("HANDOFF A17 crusher", "ERR moved_on A17 malaxer2"),
+      ("WHERE A17", "OK A17 malaxer2 Ana Ruiz"),
+      ("CLEARED A17", "OK cleared A17"),
+      ("HANDOFF B4 crusher", "OK granted B4 crusher"),
+    ])
   })
 }
 
@@ -392,6 +423,74 @@ test "closing only stops new lots, and one that's there goes on as usual" {
   })
 }
 
+test "closed malaxers still share the decanter, and each speaks only for its own lot" {
+  with_busy_malaxers(closed: three_malaxers, () => {
+    expect_wrong_malaxer("A17", "malaxer2", "malaxer10")
+    expect send("malaxer10", "CLEARED C9") == "ERR too_early C9 crusher"
+    expect send("malaxer2", "CLEARED A17") == "ERR not_handed_off A17 malaxer2"
+    hand_off("malaxer2", "A17", "decanter")
+    expect send("malaxer10", "HANDOFF A17 decanter") == "ERR wrong_malaxer A17 malaxer2"
+    expect send("malaxer10", "HANDOFF B4 decanter") == "ERR occupied decanter A17"
+    expect send("decanter", "CLEARED B4") == "ERR too_early B4 malaxer10"
+  })
+}
+
+test "malaxers stay closed and occupied through a kill" {
+  with_busy_malaxers(closed: three_malaxers, () => {
+    kill()
+    restart_with(other_malaxers)
+    expect send("crusher", "MACHINES")
+      == "OK crusher=C9 malaxer=- malaxer2=A17 malaxer10=B4 decanter=- closed=malaxer,malaxer2,malaxer10"
+  })
+}
+
+test "a closed malaxer can be left out once it has cleared, and comes back closed" {
+  with_busy_malaxers(closed: three_malaxers, () => {
+    hand_off("malaxer2", "A17", "decanter")
+    send_sigterm()
+    expect_missing_malaxer("A17", "malaxer2", kept: ["malaxer10"])
+
+    restart_with(other_malaxers)
+    clear("malaxer2", "A17")
+    expect send("malaxer2", "CLEARED A17") == "ERR already_cleared A17 malaxer2"
+
+    send_sigterm()
+    restart_with(["malaxer10"])
+    expect send("crusher", "MACHINES")
+      == "OK crusher=C9 malaxer=- malaxer10=B4 decanter=A17 closed=malaxer,malaxer10"
+    expect send("crusher", "HANDOFF A17 any") == "ERR moved_on A17 decanter"
+    expect send("malaxer", "CLEARED A17") == "ERR wrong_malaxer A17 malaxer2"
+
+    send_sigterm()
+    restart_with(other_malaxers)
+    open_malaxer("malaxer")
+    expect send("operator", "MACHINES").ends_with(" closed=malaxer2,malaxer10")
+  })
+}
+
+test "when a lot's requests race for two reopened malaxers, the loser is told the winner's" {
+  with_busy_malaxers(closed: three_malaxers, () => {
+    hand_off("malaxer2", "A17", "decanter")
+    clear("malaxer2", "A17")
+    for malaxer in three_malaxers { open_malaxer(malaxer) }
+
+    sign_in("retry", "crusher")
+    requests: List<(Str, Str)> = [
+      ("crusher", "HANDOFF C9 malaxer"),
+      ("retry", "HANDOFF C9 malaxer2"),
+    ]
+    replies = simulate(only: [], () => tasks.map(requests, ((client, line)) => send(client, line)))
+    machines = send("operator", "MACHINES")
+    if replies[0] == "OK granted C9 malaxer" {
+      expect replies[1] == "ERR wrong_malaxer C9 malaxer"
+      expect machines == "OK crusher=C9 malaxer=C9 malaxer2=- malaxer10=B4 decanter=A17"
+    } else {
+      expect replies == ["ERR wrong_malaxer C9 malaxer2", "OK granted C9 malaxer2"]
+      expect machines == "OK crusher=C9 malaxer=- malaxer2=C9 malaxer10=B4 decanter=A17"
+    }
+  })
+}
+
 test "a malaxer stays closed through a power cut, and a start that leaves it out" {
   with_malaxers(other_malaxers, () => {
     for malaxer in other_malaxers { close_malaxer(malaxer) }
@@ -446,11 +545,37 @@ test "any takes the lowest-numbered malaxer that's open and empty, and says wher
     expect send("crusher", "HANDOFF B4 any") == "ERR already_granted B4 malaxer10"
 
     // The lot's own stage comes before there being nowhere to go.
-    for malaxer in ["malaxer", "malaxer2", "malaxer10"] { close_malaxer(malaxer) }
+    for malaxer in three_malaxers { close_malaxer(malaxer) }
     expect send("crusher", "HANDOFF C9 any") == "ERR too_early C9 waiting"
     expect send("crusher", "HANDOFF B4 any") == "ERR already_granted B4 malaxer10"
     hand_off("malaxer10", "B4", "decanter")
     expect send("crusher", "HANDOFF B4 any") == "ERR moved_on B4 decanter"
+  })
+}
+
+test "any passes over a closed malaxer and an occupied one, which are refused if they're named" {
+  with_malaxers(other_malaxers, () => {
+    bring_to_malaxer("A17", "malaxer2")
+    hand_off("crusher", "B4", "crusher")
+    for _ in 0..2 { close_malaxer("malaxer") }
+    expect_replies("crusher", [
+      ("OPEN malaxer", "ERR not_allowed"),
+      ("HANDOFF B4 malaxer", "ERR closed malaxer"),
+      ("HANDOFF B4 malaxer2", "ERR occupied malaxer2 A17"),
+      ("HANDOFF B4 any", "OK granted B4 malaxer10"),
+      ("CLEARED B4", "OK cleared B4"),
+    ])
+  })
+}
+
+test "when no malaxer is free, any names the lowest-numbered open one, or says that none is" {
+  with_busy_malaxers(closed: ["malaxer"], () => {
+    expect send("crusher", "HANDOFF C9 any") == "ERR occupied malaxer2 A17"
+    close_malaxer("malaxer2")
+    expect send("crusher", "HANDOFF C9 any") == "ERR occupied malaxer10 B4"
+    expect send("crusher", "HANDOFF C9 malaxer2") == "ERR occupied malaxer2 A17"
+    close_malaxer("malaxer10")
+    expect send("crusher", "HANDOFF C9 any") == "ERR closed any"
   })
 }
 
@@ -485,7 +610,7 @@ test "whatever fails, a lot whose requests race goes into one malaxer, and all a
     interrupt(:power_cut)
     retry = send("crusher", "HANDOFF A17 any")
     machines = send("operator", "MACHINES")
-    [malaxer] = ["malaxer", "malaxer2", "malaxer10"].filter(it => machines.contains(" {it}=A17 "))
+    [malaxer] = three_malaxers.filter(it => machines.contains(" {it}=A17 "))
       else panic("exactly one malaxer should have the lot")
     expect (replies + [retry]).count(reply => reply.starts_with("OK")) <= 1
     expect retry.ends_with("granted A17 {malaxer}")
@@ -493,108 +618,6 @@ test "whatever fails, a lot whose requests race goes into one malaxer, and all a
       if reply.contains("A17") { expect reply.ends_with(" A17 {malaxer}") }
     }
   })
-}
-
-// The ticket's cases 1 to 6, each of which goes on from the one before.
-test "a day at a mill with three malaxers" {
-  with_malaxers(other_malaxers, () => {
-    choose_malaxers()
-    fill_and_close_malaxers()
-    share_the_decanter()
-    leave_out_a_malaxer()
-    reopen_and_race()
-  })
-}
-
-fn choose_malaxers() {
-  expect_replies("crusher", [
-    ("MACHINES", "OK crusher=- malaxer=- malaxer2=- malaxer10=- decanter=-"),
-    ("HANDOFF A17 any", "ERR too_early A17 waiting"),
-    ("HANDOFF A17 crusher", "OK granted A17 crusher"),
-    ("HANDOFF A17 malaxer3", "ERR bad_arguments"),
-    ("HANDOFF A17 malaxer1", "ERR bad_arguments"),
-    ("HANDOFF A17 malaxer2", "OK granted A17 malaxer2"),
-    ("HANDOFF A17 any", "ERR already_granted A17 malaxer2"),
-    ("HANDOFF A17 malaxer", "ERR wrong_malaxer A17 malaxer2"),
-    ("HANDOFF A17 crusher", "ERR moved_on A17 malaxer2"),
-    ("WHERE A17", "OK A17 malaxer2 Ana Ruiz"),
-    ("CLEARED A17", "OK cleared A17"),
-    ("HANDOFF B4 crusher", "OK granted B4 crusher"),
-  ])
-
-  for _ in 0..2 { close_malaxer("malaxer") }
-  for word in ["decanter", "any"] {
-    expect send("operator", "CLOSE {word}") == "ERR bad_arguments"
-  }
-
-  expect_replies("crusher", [
-    ("OPEN malaxer", "ERR not_allowed"),
-    ("HANDOFF B4 malaxer", "ERR closed malaxer"),
-    ("HANDOFF B4 malaxer2", "ERR occupied malaxer2 A17"),
-    ("HANDOFF B4 any", "OK granted B4 malaxer10"),
-  ])
-}
-
-fn fill_and_close_malaxers() {
-  clear("crusher", "B4")
-  hand_off("crusher", "C9", "crusher")
-  expect send("crusher", "HANDOFF C9 any") == "ERR occupied malaxer2 A17"
-  close_malaxer("malaxer2")
-  expect send("crusher", "HANDOFF C9 any") == "ERR occupied malaxer10 B4"
-  expect send("crusher", "HANDOFF C9 malaxer2") == "ERR occupied malaxer2 A17"
-  close_malaxer("malaxer10")
-  expect send("crusher", "HANDOFF C9 any") == "ERR closed any"
-
-  kill()
-  restart_with(other_malaxers)
-  expect send("crusher", "MACHINES")
-    == "OK crusher=C9 malaxer=- malaxer2=A17 malaxer10=B4 decanter=- closed=malaxer,malaxer2,malaxer10"
-}
-
-fn share_the_decanter() {
-  expect_wrong_malaxer("A17", "malaxer2", "malaxer10")
-  expect send("malaxer10", "CLEARED C9") == "ERR too_early C9 crusher"
-  expect send("malaxer2", "CLEARED A17") == "ERR not_handed_off A17 malaxer2"
-  hand_off("malaxer2", "A17", "decanter")
-  expect send("malaxer10", "HANDOFF A17 decanter") == "ERR wrong_malaxer A17 malaxer2"
-  expect send("malaxer10", "HANDOFF B4 decanter") == "ERR occupied decanter A17"
-  expect send("decanter", "CLEARED B4") == "ERR too_early B4 malaxer10"
-}
-
-fn leave_out_a_malaxer() {
-  send_sigterm()
-  expect_missing_malaxer("A17", "malaxer2", kept: ["malaxer10"])
-
-  restart_with(other_malaxers)
-  clear("malaxer2", "A17")
-  expect send("malaxer2", "CLEARED A17") == "ERR already_cleared A17 malaxer2"
-
-  send_sigterm()
-  restart_with(["malaxer10"])
-  expect send("crusher", "MACHINES")
-    == "OK crusher=C9 malaxer=- malaxer10=B4 decanter=A17 closed=malaxer,malaxer10"
-  expect send("crusher", "HANDOFF A17 any") == "ERR moved_on A17 decanter"
-  expect send("malaxer", "CLEARED A17") == "ERR wrong_malaxer A17 malaxer2"
-}
-
-fn reopen_and_race() {
-  send_sigterm()
-  restart_with(other_malaxers)
-  open_malaxer("malaxer")
-  expect send("operator", "MACHINES").ends_with(" closed=malaxer2,malaxer10")
-  for malaxer in other_malaxers { open_malaxer(malaxer) }
-
-  sign_in("retry", "crusher")
-  requests: List<(Str, Str)> = [("crusher", "HANDOFF C9 malaxer"), ("retry", "HANDOFF C9 malaxer2")]
-  replies = simulate(only: [], () => tasks.map(requests, ((client, line)) => send(client, line)))
-  machines = send("operator", "MACHINES")
-  if replies[0] == "OK granted C9 malaxer" {
-    expect replies[1] == "ERR wrong_malaxer C9 malaxer"
-    expect machines == "OK crusher=C9 malaxer=C9 malaxer2=- malaxer10=B4 decanter=A17"
-  } else {
-    expect replies == ["ERR wrong_malaxer C9 malaxer2", "OK granted C9 malaxer2"]
-    expect machines == "OK crusher=C9 malaxer=- malaxer2=C9 malaxer10=B4 decanter=A17"
-  }
 }
 
 // ## Discarding a lot
@@ -709,7 +732,7 @@ fn expect_no_handoff(name: Str) {
     expect send("crusher", "HANDOFF {name} {word}") == "ERR discarded {name}"
   }
 
-  for malaxer in ["malaxer"] + other_malaxers {
+  for malaxer in three_malaxers {
     expect send("crusher", "HANDOFF {name} {malaxer}") == "ERR discarded {name}"
     expect send(malaxer, "HANDOFF {name} decanter") == "ERR discarded {name}"
   }

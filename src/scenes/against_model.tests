@@ -6,7 +6,7 @@ import server/scenarios { power_loss }
 import ../model { Model }
 import ./helpers {
   add_malaxers, expect_missing_malaxer, interrupt, other_malaxers, restart_with, role_names, send,
-  with_server,
+  three_malaxers, with_server,
 }
 
 with scenarios
@@ -89,8 +89,6 @@ fn compare_with_model(seed: Int, row: List<Str>, has_discards: Bool) {
     }
   })
 }
-
-const three_malaxers: List<Str> = ["malaxer", "malaxer2", "malaxer10"]
 
 test "the server agrees with a plain model, from registration until every lot is done" {
   set_time_limit(120s)

@@ -10,8 +10,12 @@ with scenarios
 
 pub const role_names: List<Str> = ["operator", "crusher", "malaxer", "decanter"]
 
-// TOKENS has these out of order, and malaxer10 also comes first in the alphabet.
+// The malaxers that most scenes add. TOKENS has them out of order, and malaxer10 also comes first
+// in the alphabet.
 pub const other_malaxers: List<Str> = ["malaxer10", "malaxer2"]
+
+// Those and number 1, in number order.
+pub const three_malaxers: List<Str> = ["malaxer", "malaxer2", "malaxer10"]
 
 pub fn token_of(role: Str) -> Text { "secret-token-of-the-{role}" }
 
