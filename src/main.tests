@@ -622,13 +622,75 @@ test "whatever fails, a lot whose requests race goes into one malaxer, and all a
 
 // ## Discarding a lot
 
-// The ticket's cases 1 to 6, each of which goes on from the one before.
-test "a waiting lot is discarded, and the mill gets on with the others" {
+test "only the operator discards, and only a registered lot that's named exactly" {
   with_malaxers(["malaxer2"], () => {
-    refuse_improper_discards()
-    discard_a_waiting_lot()
-    refuse_the_discarded_lot()
-    finish_another_lot()
+    for client in ["grower", "crusher", "malaxer", "malaxer2", "decanter"] {
+      for name in ["B4", "Z1"] { expect send(client, "DISCARD {name}") == "ERR not_allowed" }
+    }
+
+    for client in ["grower", "crusher", "operator"] {
+      for line in ["DISCARD", "DISCARD -", "DISCARD B4 moldy"] {
+        expect send(client, line) == "ERR bad_arguments"
+      }
+    }
+
+    expect_replies("operator", [
+      ("DISCARD Z1", "ERR unknown_lot Z1"),
+      ("DISCARD b4", "ERR unknown_lot b4"),
+      ("WHERE B4", "OK B4 waiting Bruno Costa"),
+    ])
+  })
+}
+
+test "a waiting lot that's discarded keeps its name and its grower, and a repeat does no harm" {
+  with_malaxers(["malaxer2"], () => {
+    for _ in 0..2 { discard("B4") }
+    expect_replies("operator", [
+      ("WHERE B4", "OK B4 discarded Bruno Costa"),
+      ("WHERE C9", "OK C9 waiting Carla Dias"),
+      ("REGISTER B4 Duarte Lima", "ERR exists B4 Bruno Costa"),
+    ])
+  })
+}
+
+test "a lot that was discarded while it waited is refused by every station" {
+  with_malaxers(["malaxer2"], () => {
+    discard("B4")
+    expect send("malaxer2", "HANDOFF B4 decanter") == "ERR discarded B4"
+    expect send("decanter", "CLEARED B4") == "ERR discarded B4"
+    expect_replies("crusher", [
+      ("HANDOFF B4 crusher", "ERR discarded B4"),
+      ("HANDOFF B4 malaxer2", "ERR discarded B4"),
+      ("HANDOFF B4 any", "ERR discarded B4"),
+      ("CLEARED B4", "ERR discarded B4"),
+      ("HANDOFF B4 malaxer3", "ERR bad_arguments"),
+      ("HANDOFF B4 decanter", "ERR not_allowed"),
+      ("HANDOFF A17 crusher", "OK granted A17 crusher"),
+      ("HANDOFF B4 crusher", "ERR discarded B4"),
+      ("HANDOFF C9 crusher", "ERR occupied crusher A17"),
+    ])
+  })
+}
+
+test "a lot that's done can't be discarded" {
+  with_malaxers(["malaxer2"], () => {
+    hand_off("crusher", "A17", "crusher")
+    hand_off("crusher", "A17", "malaxer")
+    hand_off("malaxer", "A17", "decanter")
+    for station in ["crusher", "malaxer", "decanter"] { clear(station, "A17") }
+    expect_replies("operator", [
+      ("DISCARD A17", "ERR already_done A17"),
+      ("WHERE A17", "OK A17 done Ana Ruiz"),
+    ])
+  })
+}
+
+test "a lot stays discarded through a kill, and the mill gets on with the others" {
+  with_malaxers(["malaxer2"], () => {
+    discard("B4")
+    bring_to_malaxer("A17")
+    hand_off("malaxer", "A17", "decanter")
+    for station in ["malaxer", "decanter"] { clear(station, "A17") }
 
     kill()
     restart_with(["malaxer2"])
@@ -638,59 +700,6 @@ test "a waiting lot is discarded, and the mill gets on with the others" {
       ("HANDOFF C9 crusher", "OK granted C9 crusher"),
     ])
   })
-}
-
-fn refuse_improper_discards() {
-  for client in ["grower", "crusher", "malaxer", "malaxer2", "decanter"] {
-    for name in ["B4", "Z1"] { expect send(client, "DISCARD {name}") == "ERR not_allowed" }
-  }
-
-  for client in ["grower", "crusher", "operator"] {
-    for line in ["DISCARD", "DISCARD -", "DISCARD B4 moldy"] {
-      expect send(client, line) == "ERR bad_arguments"
-    }
-  }
-
-  expect_replies("operator", [
-    ("DISCARD Z1", "ERR unknown_lot Z1"),
-    ("DISCARD b4", "ERR unknown_lot b4"),
-    ("WHERE B4", "OK B4 waiting Bruno Costa"),
-  ])
-}
-
-fn discard_a_waiting_lot() {
-  for _ in 0..2 { discard("B4") }
-  expect_replies("operator", [
-    ("WHERE B4", "OK B4 discarded Bruno Costa"),
-    ("WHERE C9", "OK C9 waiting Carla Dias"),
-    ("REGISTER B4 Duarte Lima", "ERR exists B4 Bruno Costa"),
-  ])
-}
-
-fn refuse_the_discarded_lot() {
-  expect send("malaxer2", "HANDOFF B4 decanter") == "ERR discarded B4"
-  expect send("decanter", "CLEARED B4") == "ERR discarded B4"
-  expect_replies("crusher", [
-    ("HANDOFF B4 crusher", "ERR discarded B4"),
-    ("HANDOFF B4 malaxer2", "ERR discarded B4"),
-    ("HANDOFF B4 any", "ERR discarded B4"),
-    ("CLEARED B4", "ERR discarded B4"),
-    ("HANDOFF B4 malaxer3", "ERR bad_arguments"),
-    ("HANDOFF B4 decanter", "ERR not_allowed"),
-    ("HANDOFF A17 crusher", "OK granted A17 crusher"),
-    ("HANDOFF B4 crusher", "ERR discarded B4"),
-    ("HANDOFF C9 crusher", "ERR occupied crusher A17"),
-  ])
-}
-
-fn finish_another_lot() {
-  hand_off("crusher", "A17", "malaxer")
-  hand_off("malaxer", "A17", "decanter")
-  for station in ["crusher", "malaxer", "decanter"] { clear(station, "A17") }
-  expect_replies("operator", [
-    ("DISCARD A17", "ERR already_done A17"),
-    ("WHERE A17", "OK A17 done Ana Ruiz"),
-  ])
 }
 
 // The lot has been granted the first few machines of its route, and none has cleared it.
@@ -833,88 +842,67 @@ test "nobody is told of a discard that a power cut could still undo" {
 
 // ## Confirming in order
 
-// The ticket's cases, each of which goes on from the one before.
 test "a station's confirmation waits for the machine that feeds it" {
   with_malaxers(["malaxer2"], () => {
-    confirm_too_soon()
-    confirm_in_order()
-    confirm_a_discarded_lot_too_soon()
-    hear_of_the_discard()
-    blank_the_records()
+    hand_off("crusher", "A17", "crusher")
+    hand_off("crusher", "A17", "malaxer")
+    expect_replies("malaxer", [
+      ("CLEARED A17", "ERR not_handed_off A17 malaxer"),
+      ("HANDOFF A17 decanter", "OK granted A17 decanter"),
+      ("CLEARED A17", "ERR still_in A17 crusher"),
+    ])
+
+    expect send("malaxer2", "CLEARED A17") == "ERR wrong_malaxer A17 malaxer"
+    expect_replies("decanter", [
+      ("CLEARED A17", "ERR still_in A17 malaxer"),
+      ("WHERE A17", "OK A17 decanter Ana Ruiz"),
+      ("MACHINES", "OK crusher=A17 malaxer=A17 malaxer2=- decanter=A17"),
+    ])
+
+    clear("crusher", "A17")
+    hand_off("crusher", "B4", "crusher")
+    expect send("decanter", "CLEARED A17") == "ERR still_in A17 malaxer"
+    for station in ["malaxer", "decanter"] { clear(station, "A17") }
+    expect_replies("decanter", [
+      ("CLEARED A17", "ERR already_cleared A17 decanter"),
+      ("WHERE A17", "OK A17 done Ana Ruiz"),
+    ])
   })
 }
 
-fn confirm_too_soon() {
-  hand_off("crusher", "A17", "crusher")
-  hand_off("crusher", "A17", "malaxer")
-  expect_replies("malaxer", [
-    ("CLEARED A17", "ERR not_handed_off A17 malaxer"),
-    ("HANDOFF A17 decanter", "OK granted A17 decanter"),
-    ("CLEARED A17", "ERR still_in A17 crusher"),
-  ])
-
-  expect send("malaxer2", "CLEARED A17") == "ERR wrong_malaxer A17 malaxer"
-  expect_replies("decanter", [
-    ("CLEARED A17", "ERR still_in A17 malaxer"),
-    ("WHERE A17", "OK A17 decanter Ana Ruiz"),
-    ("MACHINES", "OK crusher=A17 malaxer=A17 malaxer2=- decanter=A17"),
-  ])
-}
-
-fn confirm_in_order() {
-  clear("crusher", "A17")
-  hand_off("crusher", "B4", "crusher")
-  expect send("decanter", "CLEARED A17") == "ERR still_in A17 malaxer"
-  for station in ["malaxer", "decanter"] { clear(station, "A17") }
-  expect_replies("decanter", [
-    ("CLEARED A17", "ERR already_cleared A17 decanter"),
-    ("WHERE A17", "OK A17 done Ana Ruiz"),
-  ])
-}
-
-fn confirm_a_discarded_lot_too_soon() {
-  hand_off("crusher", "B4", "malaxer2")
-  clear("crusher", "B4")
+// B4 is granted the decanter and then discarded, while C9 waits for the decanter in number 1.
+fn discard_on_the_way_to_the_decanter() {
+  bring_to_malaxer("B4", "malaxer2")
   bring_to_malaxer("C9")
   hand_off("malaxer2", "B4", "decanter")
   discard("B4")
-  expect_decanter_to_wait_for_b4()
-
-  kill()
-  restart_with(["malaxer2"])
-  expect_decanter_to_wait_for_b4()
 }
 
-fn expect_decanter_to_wait_for_b4() {
-  expect send("decanter", "CLEARED B4") == "ERR still_in B4 malaxer2"
-  expect send("malaxer", "HANDOFF C9 decanter") == "ERR occupied decanter B4"
+test "the decanter's confirmation of a discarded lot waits for its malaxer, through a kill too" {
+  with_malaxers(["malaxer2"], () => {
+    discard_on_the_way_to_the_decanter()
+    for _ in 0..2 {
+      expect send("decanter", "CLEARED B4") == "ERR still_in B4 malaxer2"
+      expect send("malaxer", "HANDOFF C9 decanter") == "ERR occupied decanter B4"
+      kill()
+      restart_with(["malaxer2"])
+    }
+
+    for station in ["malaxer2", "decanter"] { clear_discarded(station, "B4") }
+  })
 }
 
-fn hear_of_the_discard() {
-  for station in ["malaxer2", "decanter"] { clear_discarded(station, "B4") }
-  for station in ["decanter", "crusher"] {
-    expect send(station, "CLEARED B4") == "ERR already_cleared B4 {station} discarded"
-  }
+test "every station that had a discarded lot is told of the discard when it confirms" {
+  with_malaxers(["malaxer2"], () => {
+    discard_on_the_way_to_the_decanter()
+    for station in ["malaxer2", "decanter"] { clear_discarded(station, "B4") }
+    for station in ["decanter", "crusher"] {
+      expect send(station, "CLEARED B4") == "ERR already_cleared B4 {station} discarded"
+    }
 
-  expect send("malaxer", "CLEARED B4") == "ERR discarded B4"
-  hand_off("malaxer", "C9", "decanter")
-}
-
-fn blank_the_records() {
-  send_sigterm()
-  kept = disk_files()
-  for file in journal_files { write_file(file, "\n") }
-  settings: List<Text> = each([], ["DATA_THERE=1"])
-  for _ in 0..2 { expect_refused_start(settings, 4, "damaged") }
-  expect_refused_start(settings + ["--new-mill"], 2, "already has records")
-  write_file("records/state.1", "")
-  expect_refused_start(settings, 4, "damaged")
-  remove_file("records/state.1")
-  expect_refused_start(settings, 4, "damaged")
-
-  for file in journal_files { write_file(file, kept[file]) }
-  restart_with(["malaxer2"])
-  expect send("operator", "MACHINES") == "OK crusher=- malaxer=C9 malaxer2=- decanter=C9"
+    expect send("malaxer", "CLEARED B4") == "ERR discarded B4"
+    hand_off("malaxer", "C9", "decanter")
+  })
 }
 
 test "when a lot's confirmations race, no machine is freed ahead of the one that feeds it" {
@@ -1563,6 +1551,28 @@ test "records that have lost either file aren't taken for none, and the crusher 
       expect_start_to_stop([], 4, "damaged")
       expect send("grower", "MACHINES") == ""
     }
+  })
+}
+
+test "records that were blanked to a newline are refused, and open again once they're restored" {
+  settings: List<Text> = each([], ["DATA_THERE=1"])
+  with_malaxers(["malaxer2"], () => {
+    bring_to_malaxer("C9")
+    hand_off("malaxer", "C9", "decanter")
+    send_sigterm()
+    kept = disk_files()
+
+    for file in journal_files { write_file(file, "\n") }
+    for _ in 0..2 { expect_refused_start(settings, 4, "damaged") }
+    expect_refused_start(settings + ["--new-mill"], 2, "already has records")
+    write_file("records/state.1", "")
+    expect_refused_start(settings, 4, "damaged")
+    remove_file("records/state.1")
+    expect_refused_start(settings, 4, "damaged")
+
+    for file in journal_files { write_file(file, kept[file]) }
+    restart_with(["malaxer2"])
+    expect send("operator", "MACHINES") == "OK crusher=- malaxer=C9 malaxer2=- decanter=C9"
   })
 }
 
