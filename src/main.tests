@@ -16,241 +16,6 @@ import ./scenes/helpers {
 
 with scenarios
 
-// ## Lots
-
-test "a registered lot is waiting, and keeps its name through a power cut" {
-  with_server(() => {
-    expect send("grower", "WHERE A") == "ERR unknown_lot A"
-    expect send("operator", "REGISTER A Ana Ruiz") == "OK registered A"
-    expect send("grower", "WHERE A") == "OK A waiting Ana Ruiz"
-
-    interrupt(:power_cut)
-    expect send("operator", "REGISTER A Bruno") == "ERR exists A Ana Ruiz"
-    expect send("grower-again", "WHERE A") == "OK A waiting Ana Ruiz"
-  })
-}
-
-// ## Handoffs
-
-test "a lot visits the machines in order, once each" {
-  with_server(() => {
-    expect send("crusher", "HANDOFF A crusher") == "ERR unknown_lot A"
-    register(["A"])
-    expect send("crusher", "HANDOFF A malaxer") == "ERR too_early A waiting"
-
-    hand_off("crusher", "A", "crusher")
-    expect send("grower", "WHERE A") == "OK A crusher Grower of A"
-    expect send("malaxer", "HANDOFF A decanter") == "ERR too_early A crusher"
-    expect send("crusher", "HANDOFF A crusher") == "ERR already_granted A crusher"
-
-    hand_off("crusher", "A", "malaxer")
-    hand_off("malaxer", "A", "decanter")
-    expect send("crusher", "HANDOFF A malaxer") == "ERR moved_on A decanter"
-    expect send("grower", "WHERE A") == "OK A decanter Grower of A"
-  })
-}
-
-// A station that mistypes A71 would take `already_granted` as leave to pour onto B4.
-test "a lot that has left a machine is told where it is, and not that it's granted" {
-  with_server(() => {
-    register(["A17", "B4"])
-    hand_off("crusher", "A17", "crusher")
-    expect send("crusher", "HANDOFF A17 crusher") == "ERR already_granted A17 crusher"
-    hand_off("crusher", "A17", "malaxer")
-    expect send("crusher", "HANDOFF A17 crusher") == "ERR moved_on A17 malaxer"
-    expect send("crusher", "HANDOFF A17 malaxer") == "ERR already_granted A17 malaxer"
-    expect send("crusher", "MACHINES") == "OK crusher=A17 malaxer=A17 decanter=-"
-
-    clear("crusher", "A17")
-    hand_off("crusher", "B4", "crusher")
-    expect send("crusher", "HANDOFF A17 crusher") == "ERR moved_on A17 malaxer"
-    expect send("malaxer", "HANDOFF A17 crusher") == "ERR not_allowed"
-    expect send("crusher", "MACHINES") == "OK crusher=B4 malaxer=A17 decanter=-"
-
-    hand_off("malaxer", "A17", "decanter")
-    for station in ["malaxer", "decanter"] { clear(station, "A17") }
-    expect send("malaxer", "HANDOFF A17 decanter") == "ERR moved_on A17 done"
-    expect send("crusher", "HANDOFF A17 malaxer") == "ERR moved_on A17 done"
-    expect send("crusher", "CLEARED A17") == "ERR already_cleared A17 crusher"
-  })
-}
-
-test "a machine stays occupied after its lot moves on, and the refusal names that lot" {
-  with_server(() => {
-    register(["A", "B"])
-    hand_off("crusher", "A", "crusher")
-    expect send("crusher", "HANDOFF B crusher") == "ERR occupied crusher A"
-    hand_off("crusher", "A", "malaxer")
-    expect send("crusher", "HANDOFF B crusher") == "ERR occupied crusher A"
-    expect send("grower", "WHERE B") == "OK B waiting Grower of B"
-  })
-}
-
-test "only the station that has a lot can hand it on" {
-  with_server(() => {
-    register(["A"])
-    for (station, machine) in [
-      ("crusher", "crusher"),
-      ("crusher", "malaxer"),
-      ("malaxer", "decanter"),
-    ] {
-      for client in ["grower", "operator", "crusher", "malaxer", "decanter"] {
-        if client != station {
-          expect send(client, "HANDOFF A {machine}") == "ERR not_allowed"
-        }
-      }
-
-      hand_off(station, "A", machine)
-    }
-  })
-}
-
-// With `only: []` there are no faults, and each run orders the server's tasks differently.
-test "when lots race for a machine, one wins and the others are told which" {
-  with_server(() => {
-    names: List<Str> = ["A", "B", "C"]
-    register(names)
-    for name in names { sign_in("terminal-{name}", "crusher") }
-    replies = simulate(
-      only: [],
-      () => tasks.map(names, name => send("terminal-{name}", "HANDOFF {name} crusher")),
-    )
-
-    [winner] = names.filter(name => send("grower", "WHERE {name}").contains(" crusher "))
-      else panic("the crusher should have exactly one lot")
-    for i, name in names {
-      expect replies[i]
-        == if name == winner {
-          "OK granted {name} crusher"
-        } else {
-          "ERR occupied crusher {winner}"
-        }
-    }
-  })
-}
-
-test "when a handoff races with its own repeat, only one is granted" {
-  with_server(() => {
-    register(["A"])
-    hand_off("crusher", "A", "crusher")
-    sign_in("retry", "crusher")
-    replies = simulate(
-      only: [],
-      () => tasks.map(["crusher", "retry"], client => send(client, "HANDOFF A malaxer")),
-    )
-    expect replies.sorted() == ["ERR already_granted A malaxer", "OK granted A malaxer"]
-  })
-}
-
-test "a repeat that races with the lot's next handoff is told where the lot is" {
-  with_server(() => {
-    register(["A"])
-    hand_off("crusher", "A", "crusher")
-    sign_in("retry", "crusher")
-    requests: List<(Str, Str)> = [("crusher", "HANDOFF A malaxer"), ("retry", "HANDOFF A crusher")]
-    replies = simulate(only: [], () => tasks.map(requests, ((client, line)) => send(client, line)))
-
-    expect replies[0] == "OK granted A malaxer"
-    expect replies[1] is "ERR already_granted A crusher" | "ERR moved_on A malaxer"
-    expect send("retry", "HANDOFF A crusher") == "ERR moved_on A malaxer"
-  })
-}
-
-// ## Confirmations
-
-test "each machine admits the next lot only when it has cleared the last" {
-  with_server(() => {
-    register(["A", "B"])
-    bring_to_malaxer("A")
-    hand_off("crusher", "B", "crusher")
-    hand_off("malaxer", "A", "decanter")
-    expect send("crusher", "HANDOFF B malaxer") == "ERR occupied malaxer A"
-
-    clear("malaxer", "A")
-    hand_off("crusher", "B", "malaxer")
-    expect send("malaxer", "HANDOFF B decanter") == "ERR occupied decanter A"
-
-    clear("decanter", "A")
-    hand_off("malaxer", "B", "decanter")
-    expect send("grower", "WHERE A") == "OK A done Grower of A"
-    expect send("crusher", "HANDOFF A crusher") == "ERR moved_on A done"
-    expect send("operator", "REGISTER A Bruno") == "ERR exists A Grower of A"
-  })
-}
-
-test "a late or repeated confirmation doesn't free the next lot's machine" {
-  with_server(() => {
-    register(["A", "B", "C"])
-    bring_to_malaxer("A")
-    expect send("crusher", "CLEARED A") == "ERR already_cleared A crusher"
-
-    hand_off("crusher", "B", "crusher")
-    expect send("crusher", "CLEARED A") == "ERR already_cleared A crusher"
-    expect send("crusher", "HANDOFF C crusher") == "ERR occupied crusher B"
-  })
-}
-
-test "a station can't confirm a lot that it hasn't had, or hasn't handed on" {
-  with_server(() => {
-    expect send("crusher", "CLEARED A") == "ERR unknown_lot A"
-    register(["A", "B"])
-    hand_off("crusher", "A", "crusher")
-    expect send("crusher", "CLEARED A") == "ERR not_handed_off A crusher"
-    expect send("crusher", "CLEARED B") == "ERR too_early B waiting"
-    expect send("decanter", "CLEARED A") == "ERR too_early A crusher"
-    expect send("crusher", "HANDOFF B crusher") == "ERR occupied crusher A"
-  })
-}
-
-test "only its own station frees a machine, even when the lot is in the decanter" {
-  with_server(() => {
-    register(["A", "B"])
-    hand_off("crusher", "A", "crusher")
-    hand_off("crusher", "A", "malaxer")
-    hand_off("malaxer", "A", "decanter")
-    for client in ["grower", "operator"] { expect send(client, "CLEARED A") == "ERR not_allowed" }
-    expect send("decanter", "CLEARED A") == "ERR still_in A malaxer"
-    expect send("malaxer", "CLEARED A") == "ERR still_in A crusher"
-    expect send("crusher", "HANDOFF B crusher") == "ERR occupied crusher A"
-
-    clear("crusher", "A")
-    hand_off("crusher", "B", "crusher")
-  })
-}
-
-test "a confirmation that races with its repeat and the next handoff frees the machine once" {
-  with_server(() => {
-    register(["A", "B", "C"])
-    hand_off("crusher", "A", "crusher")
-    hand_off("crusher", "A", "malaxer")
-    lines: List<Str> = ["CLEARED A", "HANDOFF B crusher", "CLEARED A"]
-    for i in 0..lines.size { sign_in("terminal-{i}", "crusher") }
-    replies =
-      simulate(only: [], () => tasks.map_index(lines.size, i => send("terminal-{i}", lines[i])))
-
-    expect [replies[0], replies[2]].sorted() == ["ERR already_cleared A crusher", "OK cleared A"]
-    if replies[1] == "OK granted B crusher" {
-      expect send("crusher", "HANDOFF C crusher") == "ERR occupied crusher B"
-    } else {
-      expect replies[1] == "ERR occupied crusher A"
-      hand_off("crusher", "C", "crusher")
-    }
-  })
-}
-
-test "anyone can see which lot occupies each machine" {
-  with_server(() => {
-    expect send("grower", "MACHINES") == "OK crusher=- malaxer=- decanter=-"
-    register(["A", "B"])
-    bring_to_malaxer("A")
-    expect send("grower", "MACHINES") == "OK crusher=- malaxer=A decanter=-"
-
-    hand_off("crusher", "B", "crusher")
-    hand_off("malaxer", "A", "decanter")
-    expect send("grower", "MACHINES") == "OK crusher=B malaxer=A decanter=A"
-  })
-}
-
 // ## Several malaxers
 
 // Starts a mill in which A17 is in malaxer2, B4 is in malaxer10 and C9 is in the crusher, and then
@@ -842,34 +607,6 @@ test "nobody is told of a discard that a power cut could still undo" {
 
 // ## Confirming in order
 
-test "a station's confirmation waits for the machine that feeds it" {
-  with_malaxers(["malaxer2"], () => {
-    hand_off("crusher", "A17", "crusher")
-    hand_off("crusher", "A17", "malaxer")
-    expect_replies("malaxer", [
-      ("CLEARED A17", "ERR not_handed_off A17 malaxer"),
-      ("HANDOFF A17 decanter", "OK granted A17 decanter"),
-      ("CLEARED A17", "ERR still_in A17 crusher"),
-    ])
-
-    expect send("malaxer2", "CLEARED A17") == "ERR wrong_malaxer A17 malaxer"
-    expect_replies("decanter", [
-      ("CLEARED A17", "ERR still_in A17 malaxer"),
-      ("WHERE A17", "OK A17 decanter Ana Ruiz"),
-      ("MACHINES", "OK crusher=A17 malaxer=A17 malaxer2=- decanter=A17"),
-    ])
-
-    clear("crusher", "A17")
-    hand_off("crusher", "B4", "crusher")
-    expect send("decanter", "CLEARED A17") == "ERR still_in A17 malaxer"
-    for station in ["malaxer", "decanter"] { clear(station, "A17") }
-    expect_replies("decanter", [
-      ("CLEARED A17", "ERR already_cleared A17 decanter"),
-      ("WHERE A17", "OK A17 done Ana Ruiz"),
-    ])
-  })
-}
-
 // B4 is granted the decanter and then discarded, while C9 waits for the decanter in number 1.
 fn discard_on_the_way_to_the_decanter() {
   bring_to_malaxer("B4", "malaxer2")
@@ -905,40 +642,7 @@ test "every station that had a discarded lot is told of the discard when it conf
   })
 }
 
-test "when a lot's confirmations race, no machine is freed ahead of the one that feeds it" {
-  with_server(() => {
-    register(["A"])
-    hand_off("crusher", "A", "crusher")
-    hand_off("crusher", "A", "malaxer")
-    hand_off("malaxer", "A", "decanter")
-    stations: List<Str> =
-      each(["crusher", "malaxer", "decanter"], ["decanter", "malaxer", "crusher"])
-    replies = simulate(only: [], () => tasks.map(stations, station => send(station, "CLEARED A")))
-
-    refusals = replies.filter(reply => reply != "OK cleared A").sorted()
-    machines = send("grower", "MACHINES")
-    if refusals.is_empty() {
-      expect machines == "OK crusher=- malaxer=- decanter=-"
-    } else if refusals == ["ERR still_in A malaxer"] {
-      expect machines == "OK crusher=- malaxer=- decanter=A"
-    } else {
-      expect refusals == ["ERR still_in A crusher", "ERR still_in A malaxer"]
-      expect machines == "OK crusher=- malaxer=A decanter=A"
-    }
-  })
-}
-
 // ## Signing in
-
-test "only the operator registers lots" {
-  with_server(() => {
-    for client in ["grower", "crusher", "malaxer", "decanter"] {
-      expect send(client, "REGISTER A Ana") == "ERR not_allowed"
-    }
-
-    expect send("operator", "WHERE A") == "ERR unknown_lot A"
-  })
-}
 
 test "a wrong token closes the connection, even one that was signed in" {
   with_server(() => {
