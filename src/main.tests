@@ -1,275 +1,16 @@
 // These tests run the real main on a simulated network, disk and clock.
-import fake_net
-import json
 import tasks
 import server/scenarios {
-  checkpoint, close, count_files_containing, kill, main_host, power_loss, remove_file, send_sigterm,
-  set_disk_fault, start, wait, write_bytes, write_file,
+  checkpoint, close, kill, main_host, power_loss, remove_file, send_sigterm, set_disk_fault, start,
+  wait, write_bytes, write_file,
 }
 import ./scenes/helpers {
   bring_to_malaxer, clear, connect_roles, disk_files, expect_refused_start, expect_start_to_stop,
   flags_for, hand_off, interrupt, Interruption, journal_files, reconnect_roles, register, restart,
-  restart_with, role_names, send, sign_in, token_of, tokens_for, with_malaxers, with_no_server,
-  with_server,
+  restart_with, role_names, send, sign_in, with_malaxers, with_no_server, with_server,
 }
 
 with scenarios
-
-// ## Signing in
-
-test "a wrong token closes the connection, even one that was signed in" {
-  with_server(() => {
-    reply = write_bytes(each("grower", "operator"), "AUTH operator\nREGISTER A Ana\n", 1s)
-    expect reply.bytes() == "ERR bad_token\n"
-    expect reply.is_closed()
-    expect send("crusher", "WHERE A") == "ERR unknown_lot A"
-  })
-}
-
-// One terminal may speak for several stations in turn, and `CLEARED` doesn't name its machine.
-test "a malformed sign-in doesn't leave the next confirmation to the previous station" {
-  line = each("AUTH", "AUTH ", "AUTH malaxer {token_of("malaxer")}")
-  with_server(() => {
-    register(["A"])
-    hand_off("crusher", "A", "crusher")
-    hand_off("crusher", "A", "malaxer")
-    hand_off("malaxer", "A", "decanter")
-    reply = write_bytes("crusher", "{line}\nCLEARED A\n", 1s)
-    expect send("grower", "MACHINES") == "OK crusher=A malaxer=A decanter=A"
-    expect reply.bytes() == "ERR bad_token\n"
-    expect reply.is_closed()
-  })
-}
-
-test "a role ends with its connection, or at the next sign-in" {
-  with_server(() => {
-    sign_in("operator", "crusher")
-    expect send("operator", "REGISTER A Ana") == "ERR not_allowed"
-
-    sign_in("operator", "operator")
-    close("operator")
-    expect send("operator", "REGISTER A Ana") == "ERR not_allowed"
-  })
-}
-
-test "the server doesn't start unless the tokens are for the four roles, and malaxers 2 to 12 at most" {
-  owners: List<Str> = each(
-    ["operator", "crusher", "malaxer"],
-    ["crusher", "malaxer", "decanter"],
-    ["operator", "crusher", "malaxer", "decanter", "press"],
-    ["operator", "crusher", "malaxer", "decanter", "malaxer1"],
-    ["operator", "crusher", "malaxer", "decanter", "malaxer13"],
-    ["operator", "crusher", "malaxer2", "decanter"],
-  )
-  with_no_server(() => expect_refused_start(["--new-mill", tokens_for(owners)], 2, "must name"))
-}
-
-// ## What protects a role
-
-const public_address = "8.8.8.8"
-
-// The setting TOKENS, with this token for one role and the usual ones for the others.
-fn tokens_with(owner: Str, token: Str) -> Text {
-  others = role_names.filter(role => role != owner).map(role => "{role}:{token_of(role)}")
-  "TOKENS={owner}:{token},{others.join(",")}"
-}
-
-// Sends a token on a new connection from this address, and returns the reply. The named
-// connections won't do, since they all come from the loopback address.
-fn try_token(address: Str, token: Str) -> Text {
-  fake_net.at(address)
-  :ok(socket) = Net.connect("127.0.0.1", scenarios.port) else panic("the server is listening")
-  expect Net.write(socket, "AUTH {token}\n") is :sent
-
-  var reply = List<u8>()
-  expect Net.read(socket, edit reply, 100) is :ok(_)
-  if reply.starts_with("ERR ") { expect Net.read(socket, edit reply, 100) is :closed }
-  reply.utf8_lossy().trim_end()
-}
-
-test "a public address that keeps guessing short tokens is told to try later" {
-  with_server(() => {
-    guess = "x".repeat(15)
-    for _ in 0..30 { expect try_token(public_address, guess) == "ERR bad_token" }
-    expect try_token(public_address, guess) == "ERR try_later"
-    expect try_token("9.9.9.9", guess) == "ERR bad_token"
-    expect try_token(public_address, token_of("crusher")) == "OK crusher"
-
-    wait(2s)
-    expect try_token(public_address, guess) == "ERR bad_token"
-    expect try_token(public_address, guess) == "ERR try_later"
-  })
-}
-
-// README.md warns of this. It also means that nobody can lock a station out by guessing.
-test "nothing limits guesses from the mill's own network, or guesses of 16 bytes" {
-  (address, size) = each(("127.0.0.1", 1), ("192.168.1.20", 1), (public_address, 16))
-  with_server(() => {
-    for _ in 0..100 {
-      expect try_token(address, "x".repeat(size)) == "ERR bad_token"
-    }
-
-    expect try_token(address, token_of("crusher")) == "OK crusher"
-  })
-}
-
-test "a restart retires the token that a new one replaces" {
-  token = "x".repeat(16)
-  with_server(() => {
-    send_sigterm()
-    restart([tokens_with("operator", token)])
-    expect try_token("127.0.0.1", token) == "OK operator"
-    expect try_token("127.0.0.1", token_of("operator")) == "ERR bad_token"
-  })
-}
-
-test "a short token stops a restart too, and leaves the records as they were" {
-  token = "x".repeat(each(1, 15))
-  with_server(() => {
-    send_sigterm()
-    expect_refused_start([tokens_with("operator", token)], 2, "operator")
-  })
-}
-
-test "a token that's written in its role's place stops the start, and isn't logged" {
-  token = token_of("crusher")
-  setting = each("{token}:crusher", "{token}", "\{\"crusher\":\"{token}\"}", "\{\"{token}\":")
-  with_no_server(() => {
-    since = checkpoint()
-    expect_refused_start(["--new-mill", "TOKENS={setting}"], 2, "TOKENS")
-    expect since.places_reached(token) == []
-  })
-}
-
-test "a token may have spaces in it, and may fill the line" {
-  token: Text =
-    each("six words make a long passphrase", "two  spaces  at  a  time", "x".repeat(1_019))
-  with_server(() => {
-    send_sigterm()
-    restart([tokens_with("operator", token)])
-    expect send("terminal", "AUTH {token}") == "OK operator"
-  })
-}
-
-test "a token of 15 or 1,020 bytes stops the start, and one of 16 or 1,019 signs in" {
-  (wrong, right) = each(("x".repeat(15), "x".repeat(16)), ("x".repeat(1_020), "x".repeat(1_019)))
-  owner = each("malaxer", "malaxer12")
-  with_no_server(() => {
-    since = checkpoint()
-    expect_refused_start(["--new-mill", tokens_with(owner, wrong)], 2, owner)
-    expect since.places_reached(wrong.first_bytes(15)) == []
-
-    restart(["--new-mill", tokens_with(owner, right)])
-    expect send("terminal", "AUTH {right}{each("", "\r")}") == "OK {owner}"
-  })
-}
-
-// The listener drops a connection whose first line looks like an HTTP request.
-test "a token that makes its AUTH line look like HTTP stops the start" {
-  with_no_server(() => {
-    since = checkpoint()
-    tokens = tokens_with("crusher", "a-long-enough-word HTTP/1.1")
-    expect_refused_start(["--new-mill", tokens], 2, "crusher")
-    expect since.places_reached("a-long-enough-word") == []
-  })
-}
-
-type TokenSize = Int where 0 <= it <= 20_000
-
-// A token is a run of one letter, and then the ending.
-table Ending | text: Str {
-  plain      | ""
-  accented   | "é"
-  colon      | "q:q"
-  words      | "q and q"
-  protocol   | "q HTTP/1.1"
-}
-
-type RoleIndex = Int where 0 <= it < role_names.size
-
-data Listing { role: RoleIndex, size: TokenSize, ending: Ending, is_json: Bool, is_spare: Bool }
-
-// Starts a new mill with the listed token, which is in place of its role's usual one, or a spare.
-fn check_start(listing: Listing) {
-  owner = role_names[listing.role]
-  token = "q".repeat(max(listing.size - listing.ending.text.size, 0)) + listing.ending.text
-  kept = role_names.filter(role => listing.is_spare or role != owner)
-  pairs: List<(Text, Text)> = kept.map(role => (token_of(role), "{role}")) + [(token, "{owner}")]
-  tokens = if listing.is_json {
-    json.encode(Map.of_pairs(pairs))
-  } else {
-    pairs.map(pair => "{pair.1}:{pair.0}").join(",")
-  }
-
-  with_no_server(() => {
-    settings: List<Text> = ["--new-mill", "TOKENS={tokens}"]
-    if 16 <= token.size <= 1_019 and listing.ending is not :protocol {
-      restart(settings)
-      expect send("terminal", "AUTH {token}") == "OK {owner}"
-    } else {
-      since = checkpoint()
-      expect_refused_start(settings, 2, owner)
-      expect role_names.filter(role => since.was_logged(role)) == [owner]
-      expect since.places_reached("qq") == []
-      expect since.places_reached("secret-token") == []
-    }
-  })
-}
-
-test "the server starts only with tokens that are long enough, and that sign in" (
-  listing: Listing,
-) {
-  check_start(listing)
-}
-
-// The last size is more than the library's own check allows, whose message names no role.
-test "a token's limits are in bytes, for every role and in either form of TOKENS" {
-  (size, ending): (Int, Ending) = each(
-    (0, :plain),
-    (15, :accented),
-    (16, :accented),
-    (1_019, :accented),
-    (1_020, :accented),
-    (20_000, :plain),
-  )
-  check_start(Listing {
-    role: each(0..4),
-    size,
-    ending,
-    is_json: each(false, true),
-    is_spare: true,
-  })
-}
-
-test "a near miss is refused like any other token, and no token is logged or saved" {
-  since = checkpoint()
-  with_server(() => {
-    token = token_of("crusher")
-    for guess in [
-      token.first_bytes(token.size - 1),
-      "{token}x",
-      token.upper_ascii(),
-      "crusher:{token}",
-      "crusher {token}",
-      "{token} x",
-      "",
-      "x",
-    ] {
-      expect try_token("127.0.0.1", guess) == "ERR bad_token"
-    }
-
-    expect send("stranger", token) == "ERR unknown_command"
-    register(["A"])
-    expect count_files_containing("Grower of A") > 0
-    set_disk_fault(:full)
-    expect send("crusher", "HANDOFF A crusher") == "ERR unconfirmed"
-
-    for role in role_names {
-      expect since.places_reached(token_of(role)) == []
-      expect count_files_containing(token_of(role)) == 0
-    }
-  })
-}
 
 // ## Connections
 

@@ -25,6 +25,12 @@ pub fn tokens_for(owners: [Str]) -> Text {
   "TOKENS=" + owners.map(owner => "{owner}:{token_of(owner)}").join(",")
 }
 
+// The setting TOKENS, with this token for one role and the usual ones for the others.
+pub fn tokens_with(owner: Str, token: Str) -> Text {
+  others = role_names.filter(role => role != owner).map(role => "{role}:{token_of(role)}")
+  "TOKENS={owner}:{token},{others.join(",")}"
+}
+
 // ## Clients
 
 // Sends a line on the named connection, which stays open. The reply is empty if none came.
