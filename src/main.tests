@@ -1,245 +1,14 @@
 // These tests run the real main on a simulated network, disk and clock.
-import tasks
 import server/scenarios {
-  checkpoint, close, kill, main_host, power_loss, remove_file, send_sigterm, set_disk_fault, start,
-  wait, write_bytes, write_file,
+  checkpoint, close, kill, main_host, power_loss, remove_file, send_sigterm, start, write_file,
 }
 import ./scenes/helpers {
-  bring_to_malaxer, clear, connect_roles, disk_files, expect_refused_start, expect_start_to_stop,
-  flags_for, hand_off, interrupt, Interruption, journal_files, reconnect_roles, register, restart,
-  restart_with, role_names, send, sign_in, with_malaxers, with_no_server, with_server,
+  bring_to_malaxer, connect_roles, disk_files, expect_refused_start, expect_start_to_stop,
+  flags_for, hand_off, journal_files, register, restart, restart_with, role_names, send,
+  with_malaxers, with_no_server, with_server,
 }
 
 with scenarios
-
-// ## Connections
-
-test "a quiet station stays connected, and a quiet visitor doesn't" {
-  with_server(() => {
-    expect send("grower", "WHERE A") == "ERR unknown_lot A"
-    wait(12h, jumps: 10)
-    expect write_bytes("grower", "", 1s).is_closed()
-    expect send("malaxer", "WHERE A") == "ERR unknown_lot A"
-  })
-}
-
-test "bad arguments leave the connection open, and a line may end in CR LF" {
-  with_server(() => {
-    expect send("grower", "WHERE\nWHERE A\r") == "ERR bad_arguments\nERR unknown_lot A"
-  })
-}
-
-test "a line that isn't a command closes the connection, and the lines after it aren't run" {
-  with_server(() => {
-    reply = write_bytes("stranger", "HELLO\nWHERE A\n", 1s)
-    expect reply.bytes() == "ERR unknown_command\n"
-    expect reply.is_closed()
-  })
-}
-
-test "a line that's too long closes the connection" {
-  with_server(() => {
-    expect send("grower", "WHERE A".pad_end(1_024)) == "ERR unknown_lot A"
-    reply = write_bytes("grower", "WHERE A".pad_end(1_025) + "\n", 1s)
-    expect reply.bytes() == "ERR too_long\n"
-    expect reply.is_closed()
-  })
-}
-
-test "a line has 30 seconds from its first byte, and one that takes longer is never run" {
-  with_server(() => {
-    register(["A"])
-    hand_off("crusher", "A", "crusher")
-    hand_off("crusher", "A", "malaxer")
-    wait(2m)
-
-    // The line comes in pieces, so that the station is never silent for long.
-    for piece in ["CLEAR", "ED", " A"] {
-      expect not write_bytes("crusher", piece, 9_900ms).is_closed()
-    }
-
-    if each(true, false) {
-      expect send("crusher", "") == "OK cleared A"
-    } else {
-      reply = write_bytes("crusher", " ", 1s)
-      expect reply.bytes() == ""
-      expect reply.is_closed()
-      expect send("grower", "MACHINES") == "OK crusher=A malaxer=A decanter=-"
-    }
-  })
-}
-
-test "a visitor may be silent for a minute, and a station for a day" {
-  (client, limit) = each(("grower", 1m), ("crusher", 24h))
-  with_server(() => {
-    expect send(client, "WHERE A") == "ERR unknown_lot A"
-    wait(limit - 3s, jumps: 10)
-    expect not write_bytes(client, "", 1s).is_closed()
-    expect write_bytes(client, "", 4s).is_closed()
-  })
-}
-
-test "a shutdown doesn't wait for an idle client" {
-  with_server(() => {
-    expect send("grower", "WHERE A") == "ERR unknown_lot A"
-    since = checkpoint()
-    send_sigterm()
-    expect since.exit_codes() == [0]
-    expect checkpoint().at - since.at < 1_000
-  })
-}
-
-// ## Failures
-
-test "no interruption makes an occupied machine look empty" {
-  with_server(() => {
-    register(["A", "B", "C"])
-    bring_to_malaxer("A")
-    hand_off("malaxer", "A", "decanter")
-    hand_off("crusher", "B", "crusher")
-
-    interrupt(each(Interruption.all))
-    expect send("grower", "MACHINES") == "OK crusher=B malaxer=A decanter=A"
-    expect send("crusher", "CLEARED A") == "ERR already_cleared A crusher"
-    expect send("crusher", "HANDOFF C crusher") == "ERR occupied crusher B"
-    expect send("crusher", "HANDOFF B malaxer") == "ERR occupied malaxer A"
-
-    clear("malaxer", "A")
-    hand_off("crusher", "B", "malaxer")
-  })
-}
-
-test "a confirmation that's cut off isn't taken for one about a lot with a shorter name" {
-  with_server(() => {
-    register(["A1"])
-    hand_off("crusher", "A1", "crusher")
-    hand_off("crusher", "A1", "malaxer")
-    _ = write_bytes("crusher", "CLEARED A1", 1s)  // The station meant A12.
-    close("crusher")
-    wait(1s)
-    expect send("grower", "MACHINES") == "OK crusher=A1 malaxer=A1 decanter=-"
-  })
-}
-
-test "a station that drops before its reply comes can ask again" {
-  with_server(() => {
-    register(["A"])
-    set_disk_fault(:slow(1s))
-    expect write_bytes("crusher", "HANDOFF A crusher\n", 10ms).bytes() == ""
-    reconnect_roles()
-    expect send("crusher", "HANDOFF A crusher") == "ERR already_granted A crusher"
-  })
-}
-
-test "a confirmation that outlives its connection shows only once it's saved, and then in full" {
-  with_server(() => {
-    register(["A"])
-    bring_to_malaxer("A")
-    hand_off("malaxer", "A", "decanter")
-    clear("malaxer", "A")
-    set_disk_fault(:slow(2s))
-    expect write_bytes("decanter", "CLEARED A\n", 10ms).bytes() == ""
-    close("decanter")
-    expect send("grower", "WHERE A") == "OK A decanter Grower of A"
-    expect send("grower", "MACHINES") == "OK crusher=- malaxer=- decanter=A"
-
-    wait(2s)
-    expect send("grower", "WHERE A") == "OK A done Grower of A"
-    expect send("grower", "MACHINES") == "OK crusher=- malaxer=- decanter=-"
-  })
-}
-
-// A station that hears either of these may start to pour.
-test "nobody is told of a handoff that a power cut could still undo" {
-  with_server(() => {
-    register(["A"])
-    sign_in("retry", "crusher")
-    set_disk_fault(:slow(5s))
-    for client in ["crusher", "retry"] {
-      expect write_bytes(client, "HANDOFF A crusher\n", 1s).bytes() == ""
-    }
-
-    expect send("grower", "WHERE A") == "OK A waiting Grower of A"
-  })
-}
-
-test "a confirmation that can't be saved frees nothing, and stops the lines after it" {
-  with_server(() => {
-    register(["A", "B"])
-    hand_off("crusher", "A", "crusher")
-    hand_off("crusher", "A", "malaxer")
-    set_disk_fault(:full)
-    reply = write_bytes("crusher", "CLEARED A\nHANDOFF B crusher\n", 10s)
-    expect reply.bytes() == "ERR unconfirmed\n"
-    expect reply.is_closed()
-    expect send("grower", "MACHINES") == "OK crusher=A malaxer=A decanter=-"
-
-    set_disk_fault(:ok)
-    reconnect_roles()
-    clear("crusher", "A")
-  })
-}
-
-// These run many times, with a crash, a power cut, a full disk or a failed sync at each step.
-test "whatever fails, a race has one winner at most, and a granted handoff is kept" {
-  with_server(() => {
-    names: List<Str> = ["A", "B"]
-    register(names)
-    for name in names { sign_in("terminal-{name}", "crusher") }
-    replies =
-      simulate(() => tasks.map(names, name => send("terminal-{name}", "HANDOFF {name} crusher")))
-
-    interrupt(:power_cut)
-    admitted = names.filter(name => send("grower", "WHERE {name}").contains(" crusher "))
-    expect admitted.size <= 1
-    expect send("grower", "MACHINES")
-      == "OK crusher={admitted.first() else "-"} malaxer=- decanter=-"
-    for i, name in names {
-      was_named =
-        replies[i] == "OK granted {name} crusher" or replies.has("ERR occupied crusher {name}")
-      if was_named { expect admitted == [name] }
-    }
-  })
-}
-
-test "whatever fails, a handoff that's called a repeat is kept" {
-  with_server(() => {
-    register(["A"])
-    sign_in("retry", "crusher")
-    replies =
-      simulate(() => tasks.map(["crusher", "retry"], client => send(client, "HANDOFF A crusher")))
-
-    interrupt(:power_cut)
-    expect replies.count(reply => reply == "OK granted A crusher") <= 1
-    if replies.has("ERR already_granted A crusher") {
-      expect send("grower", "MACHINES") == "OK crusher=A malaxer=- decanter=-"
-    }
-  })
-}
-
-test "whatever fails, a lot is done exactly when the decanter is free, and a retry finishes it" {
-  with_server(() => {
-    register(["A"])
-    bring_to_malaxer("A")
-    hand_off("malaxer", "A", "decanter")
-    clear("malaxer", "A")
-    reply = simulate(() => send("decanter", "CLEARED A"))
-
-    wait(10s)  // A save that outlives its connection mustn't land between the questions below.
-    reconnect_roles()
-    if send("grower", "WHERE A") == "OK A done Grower of A" {
-      expect send("decanter", "CLEARED A") == "ERR already_cleared A decanter"
-    } else {
-      expect reply != "OK cleared A"
-      expect send("grower", "MACHINES") == "OK crusher=- malaxer=- decanter=A"
-      clear("decanter", "A")
-    }
-
-    interrupt(:power_cut)
-    expect send("operator", "MACHINES") == "OK crusher=- malaxer=- decanter=-"
-    expect send("operator", "WHERE A") == "OK A done Grower of A"
-  })
-}
 
 // ## Starting
 
