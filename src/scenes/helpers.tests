@@ -183,8 +183,6 @@ pub fn interrupt(interruption: Interruption) {
 
 // ## Refused starts
 
-pub const journal_files: List<Text> = ["records/state.0", "records/state.1"]
-
 pub fn disk_files() -> Map<Text, List<u8>> { main_host().edit_disk(disk => copy disk.files) }
 
 // Expects a start with these flags and variables to stop, and to say why.

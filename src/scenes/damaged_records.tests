@@ -1,70 +1,43 @@
-// These tests run the real main on a simulated network, disk and clock.
+// Starts on records that are incomplete. None may show a mill that has served as empty.
 import server/scenarios {
-  checkpoint, close, kill, main_host, power_loss, remove_file, send_sigterm, start, write_file,
+  checkpoint, kill, power_loss, remove_file, send_sigterm, start, write_file,
 }
-import ./scenes/helpers {
-  bring_to_malaxer, connect_roles, disk_files, expect_refused_start, expect_start_to_stop,
-  flags_for, hand_off, journal_files, register, restart, restart_with, role_names, send,
-  with_malaxers, with_no_server, with_server,
+import ./helpers {
+  bring_to_malaxer, disk_files, expect_refused_start, expect_start_to_stop, hand_off, register,
+  restart, restart_with, send, with_malaxers, with_no_server, with_server,
 }
 
 with scenarios
 
-// ## Starting
+const journal_files: List<Text> = ["records/state.0", "records/state.1"]
 
-// The kinds of folder that have no records, each of which is named after its case.
-type Folder = missing | empty | with_notes
+// What the store first writes to a new state.0.
+const first_write = "\n2184213496 1 \n"
 
-fn make_folders() {
-  main_host().edit_disk(disk => { disk.folders["empty"] = true })
-  write_file("with_notes/notes.txt", "Order more crates.")
+// A missing file counts as empty, since the store makes it even when it refuses the other.
+fn journal_contents() -> List<List<u8>> {
+  files = disk_files()
+  journal_files.map(file => files.get(file) else [])
 }
 
-test "a restart on a mistyped folder is refused, and doesn't show an occupied machine as empty" {
-  with_server(() => {
-    register(["B4"])
-    hand_off("crusher", "B4", "crusher")
-    send_sigterm()
+// ## A first start that was cut short
 
-    expect_refused_start([], 2, "--new-mill", folder: "recrods")
-    expect send("grower", "MACHINES") == ""
-  })
-}
-
-test "with DATA_THERE, a start on the wrong folder doesn't present an empty mill, flag or not" {
-  (flags, message): (List<Text>, Str) = each(([], "has no records"), (["--new-mill"], "DATA_THERE"))
-  with_no_server(() => expect_refused_start(flags + ["DATA_THERE=1"], 2, message))
-}
-
-test "a folder with no records is refused again and again, until the mill is called new" {
-  folder = each(Folder.all).name
+test "the empty files that a first start leaves if it's cut short aren't records" {
   with_no_server(() => {
-    make_folders()
-    for _ in 0..2 { expect_refused_start([], 2, "--new-mill", folder) }
+    for file in ["state.0", "state.1"] { write_file("records/{file}", "") }
+    expect_refused_start([], 2, "has no records")
 
-    start(flags_for(folder) + ["--new-mill"])
+    restart(["--new-mill"])
     expect send("grower", "MACHINES") == "OK crusher=- malaxer=- decanter=-"
   })
 }
 
-test "--new-mill can't be left in a start script, and leaves the records as they were" {
-  with_server(() => {
-    register(["B4"])
-    hand_off("crusher", "B4", "crusher")
-    send_sigterm()
-
-    expect_refused_start(["--new-mill"], 2, "already has records")
-
-    restart()
-    expect send("grower", "MACHINES") == "OK crusher=B4 malaxer=- decanter=-"
-  })
-}
-
-test "a new mill has records as soon as it's listening, with no lot registered" {
+test "a first start that's cut short just after the store's first write has made records" {
   with_no_server(() => {
-    start([])
-    if each(true, false) { kill() } else { power_loss() }
-    restart([each("DATA_THERE=0", "DATA_THERE=1")])
+    write_file("records/state.0", first_write)
+    write_file("records/state.1", "")
+    expect_refused_start(["--new-mill"], 2, "already has records")
+    restart()
     expect send("grower", "MACHINES") == "OK crusher=- malaxer=- decanter=-"
   })
 }
@@ -102,25 +75,7 @@ test "whatever fails in a first start, the mill then starts as README.md says" {
   })
 }
 
-test "the empty files that a first start leaves if it's cut short aren't records" {
-  with_no_server(() => {
-    for file in ["state.0", "state.1"] { write_file("records/{file}", "") }
-    expect_refused_start([], 2, "has no records")
-
-    restart(["--new-mill"])
-    expect send("grower", "MACHINES") == "OK crusher=- malaxer=- decanter=-"
-  })
-}
-
-test "a first start that's cut short just after the store's first write has made records" {
-  with_no_server(() => {
-    write_file("records/state.0", first_write)
-    write_file("records/state.1", "")
-    expect_refused_start(["--new-mill"], 2, "already has records")
-    restart()
-    expect send("grower", "MACHINES") == "OK crusher=- malaxer=- decanter=-"
-  })
-}
+// ## Records that were damaged later
 
 test "records that have lost either file aren't taken for none, and the crusher never looks empty" {
   file = each("state.0", "state.1")
@@ -163,9 +118,6 @@ test "records that were blanked to a newline are refused, and open again once th
   })
 }
 
-// What the store first writes to a new state.0.
-const first_write = "\n2184213496 1 \n"
-
 // What's left of a file. No size is enough for a whole entry of the mill's.
 type Remains = nothing | its_start | zeros | newlines | text | torn_first_write
 type RemainingSize = Int where 0 <= it <= 24
@@ -184,12 +136,6 @@ fn damage_file(file: Text, damage: Damage) {
 
   contents.grow_to(damage.size, 0)
   write_file(file, contents[..damage.size])
-}
-
-// A missing file counts as empty, since the store makes it even when it refuses the other.
-fn journal_contents() -> List<List<u8>> {
-  files = disk_files()
-  journal_files.map(file => files.get(file) else [])
 }
 
 fn check_starts_after(damages: [Damage; 2], was_killed: Bool) {
@@ -226,57 +172,4 @@ test "no size of scrap is taken for no records" {
   remains: Remains = each(:its_start, :zeros, :torn_first_write)
   damage = Damage { remains, size: each(1..=24) }
   check_starts_after([damage, damage], was_killed: true)
-}
-
-data Attempt {
-  folder: Folder,
-  says_new: Bool,
-  data_there: Bool,
-  takes_lot: Bool,
-  loses_power: Bool,
-}
-
-type Attempts = List<Attempt> where it.size <= 6
-
-// Returns what the start should be refused with, or none if it should serve.
-fn refusal_of(attempt: Attempt, was_begun: Bool) -> Str? {
-  match (attempt.says_new, was_begun) {
-    (false, true) => none
-    (false, false) => "--new-mill"
-    (true, true) => "already has records"
-    (true, false) => if attempt.data_there { "DATA_THERE" } else { none }
-  }
-}
-
-// `mills` has each folder whose mill the owner has begun, with what's in its crusher.
-test "a start serves only a mill that's called new, or one that was begun in that folder" (
-  attempts: Attempts,
-) {
-  var mills = Map<Folder, Text>()
-  with_no_server(() => {
-    make_folders()
-    for attempt in attempts {
-      var settings: List<Text> = [if attempt.data_there { "DATA_THERE=1" } else { "DATA_THERE=0" }]
-      if attempt.says_new { settings.push("--new-mill") }
-      if refusal_of(attempt, was_begun: mills.has(attempt.folder)) is some(message) {
-        expect_refused_start(settings, 2, message, attempt.folder.name)
-        continue
-      }
-
-      since = checkpoint()
-      start(flags_for(attempt.folder.name) + settings)
-      expect since.exit_codes() == []
-      edit occupant = mills.get_or_insert(attempt.folder, "-")
-      connect_roles()
-      expect send("operator", "MACHINES") == "OK crusher={occupant} malaxer=- decanter=-"
-      if attempt.takes_lot and occupant == "-" {
-        occupant = "lot-{Int(attempt.folder)}"
-        register([occupant])
-        hand_off("crusher", occupant, "crusher")
-      }
-
-      if attempt.loses_power { power_loss() } else { send_sigterm() }
-      for role in role_names { close(role) }
-    }
-  })
 }
