@@ -2,8 +2,9 @@
 import tasks
 import server/scenarios { kill, power_loss, set_disk_fault, write_bytes }
 import ./helpers {
-  bring_to_malaxer, clear, clear_discarded, discard, expect_replies, hand_off, interrupt,
-  other_malaxers, register, restart_with, send, sign_in, three_malaxers, with_malaxers, with_server,
+  add_malaxers, bring_to_malaxer, clear, clear_discarded, close_malaxer, discard, expect_replies,
+  hand_off, interrupt, open_malaxer, other_malaxers, register, restart_with, send, sign_in,
+  three_malaxers, with_malaxers, with_server,
 }
 
 with scenarios
@@ -200,6 +201,27 @@ test "every station that had a discarded lot is told of the discard when it conf
 
     expect send("malaxer", "CLEARED B4") == "ERR discarded B4"
     hand_off("malaxer", "C9", "decanter")
+  })
+}
+
+// Two of the lots are named like words of the protocol, which changes nothing.
+test "clearing a discarded lot doesn't open a closed malaxer" {
+  with_server(() => {
+    add_malaxers(["malaxer2"])
+    register(["any", "malaxer2", "T1"])
+    bring_to_malaxer("any")
+    bring_to_malaxer("malaxer2", "malaxer2")
+    hand_off("crusher", "T1", "crusher")
+
+    close_malaxer("malaxer2")
+    discard("malaxer2")
+    expect send("crusher", "HANDOFF T1 malaxer2") == "ERR occupied malaxer2 malaxer2"
+    clear_discarded("malaxer2", "malaxer2")
+    expect send("crusher", "HANDOFF T1 malaxer2") == "ERR closed malaxer2"
+    expect send("crusher", "HANDOFF T1 any") == "ERR occupied malaxer any"
+
+    open_malaxer("malaxer2")
+    expect send("crusher", "HANDOFF T1 {each("any", "malaxer2")}") == "OK granted T1 malaxer2"
   })
 }
 
