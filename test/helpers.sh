@@ -156,3 +156,36 @@ process_lot() {
   bring_to_decanter "$1"
   expect_confirmations_in_order "$1"
 }
+
+# ## A season
+
+season_size=${LOTS:-1000}
+
+# These give the name of a season's lot number $1, which is as long as a name can be.
+good_lot() { printf '%064d' "$1"; }
+moldy_lot() { printf 'moldy-%058d' "$1"; }
+
+# Takes a season of lots through the mill. Each has the longest grower, and the longest line registers it.
+process_season() {
+  local i name request
+  for i in $(seq "$season_size"); do
+    name=$(good_lot "$i")
+    printf -v request '%-1024s' "REGISTER $name $longest_grower"
+    expect_reply $operator "$request" "OK registered $name"
+    process_lot "$name"
+  done
+}
+
+# Discards as many lots from the crusher, each by the longest line.
+discard_season() {
+  local i name request
+  for i in $(seq "$season_size"); do
+    name=$(moldy_lot "$i")
+    printf -v request '%-1024s' "DISCARD $name"
+    register "$name" "$longest_grower"
+    hand_off $crusher "$name" crusher
+    expect_reply $operator "$request" "OK discarded $name"
+    expect_reply $crusher MACHINES "OK crusher=$name malaxer=- decanter=-"
+    expect_reply $crusher "CLEARED $name" "OK cleared $name discarded"
+  done
+}
