@@ -51,13 +51,16 @@ stop_server() {
   hang_up_all
 }
 
-# Expects a start with the flags after $2 to exit with the code $1, and to have $2 in its message.
-expect_refused() {
+# Expects a start on the port $1, with the flags after $3, to exit with the code $2 and to say $3.
+expect_refused_on_port() {
   local code=0
-  timeout 60 "$PROGRAM" --listen 127.0.0.1:0 "${@:3}" 2> refusal.log || code=$?
-  [ $code = "$1" ] || fail "a start with ${*:3} exited with $code"
-  grep -q -e "$2" refusal.log || fail "a start with ${*:3} said: $(cat refusal.log)"
+  timeout 60 "$PROGRAM" --listen "127.0.0.1:$1" "${@:4}" 2> refusal.log || code=$?
+  [ $code = "$2" ] || fail "a start with ${*:4} exited with $code"
+  grep -q -e "$3" refusal.log || fail "a start with ${*:4} said: $(cat refusal.log)"
 }
+
+# The same on a free port.
+expect_refused() { expect_refused_on_port 0 "$@"; }
 
 # ## Clients
 
