@@ -2,7 +2,7 @@
 import server/saved_state
 import server/store
 import ./custody
-import ./lots { Grower, Lot, LotName, Machine, Malaxer }
+import ./lots { Grower, Lot, LotName, Machine, Malaxer, Stage }
 import ./promises
 import ./roles { Role }
 
@@ -319,12 +319,18 @@ fn Mill.register(edit self, role: Role, name: LotName, grower: Grower) -> Outcom
   :registered(name)
 }
 
-fn Mill.hand_off(edit self, role: Role, name: LotName, machine: Machine) -> Outcome {
-  if not roles.may_request(role, machine) { fail Refusal.not_allowed }
+// The refusals here come first for every handoff, whether or not it names its machine.
+fn Mill.lot_to_hand_off(self, role: Role, name: LotName, destination: Stage) -> Lot {
+  if not roles.may_request(role, destination) { fail Refusal.not_allowed }
   lot = @lot(name)
   if lot.is_discarded { fail Refusal.discarded(name) }
-  check_malaxer(name, lot, machine)
-  if role is :station(sender) { check_malaxer(name, lot, sender) }
+  lot
+}
+
+fn Mill.hand_off(edit self, role: Role, name: LotName, machine: Machine) -> Outcome {
+  lot = @lot_to_hand_off(role, name, machine.stage())
+  refuse_wrong_malaxer(name, lot, machine)
+  if role is :station(sender) { refuse_wrong_malaxer(name, lot, sender) }
   if lot.stage == machine.stage() { fail Refusal.already_granted(name, machine) }
   if lot.has_reached(machine.stage()) { fail Refusal.moved_on(name, lot) }
   if lot.stage != machine.source() { fail Refusal.too_early(name, lot) }
@@ -340,9 +346,7 @@ fn Mill.hand_off(edit self, role: Role, name: LotName, machine: Machine) -> Outc
 // Returns the malaxer that `any` stands for. That's the lot's own if it has one, so a repeat can't
 // be granted a second. If every open one is occupied, it's the one that the refusal should name.
 fn Mill.choose_malaxer(self, role: Role, name: LotName, malaxers: [Malaxer]) -> Malaxer {
-  if role is not :station(:crusher) { fail Refusal.not_allowed }
-  lot = @lot(name)
-  if lot.is_discarded { fail Refusal.discarded(name) }
+  lot = @lot_to_hand_off(role, name, :malaxer)
   if lot.granted_malaxer() is some(granted) { return granted }
   if lot.stage is :waiting { fail Refusal.too_early(name, lot) }
 
@@ -354,7 +358,7 @@ fn Mill.choose_malaxer(self, role: Role, name: LotName, malaxers: [Malaxer]) -> 
 fn lowest_numbered(malaxers: [Malaxer]) -> Malaxer? { malaxers.min_by(malaxer => Int(malaxer)) }
 
 // Once a lot has been granted a malaxer, no other has anything to do with it.
-fn check_malaxer(name: LotName, lot: Lot, machine: Machine) {
+fn refuse_wrong_malaxer(name: LotName, lot: Lot, machine: Machine) {
   if machine is :malaxer(asked) and lot.granted_malaxer() is some(granted) and granted != asked {
     fail Refusal.wrong_malaxer(name, granted)
   }
@@ -367,7 +371,7 @@ fn Mill.confirm_cleared(edit self, role: Role, name: LotName) -> Outcome {
   :station(machine) = role else fail Refusal.not_allowed
   lot = @lot(name)
   if lot.is_discarded and not lot.was_granted(machine) { fail Refusal.discarded(name) }
-  check_malaxer(name, lot, machine)
+  refuse_wrong_malaxer(name, lot, machine)
   if not lot.has_reached(machine.stage()) { fail Refusal.too_early(name, lot) }
   if @occupant(machine) != name {
     fail Refusal.already_cleared(name, machine, lot.is_discarded)

@@ -1,5 +1,4 @@
 // These tests break each rule in `Mill.rules` on purpose, which the commands never do.
-import ./lots { Stage }
 
 // Returns whether the rules allow this edit, in a mill where A is in the malaxer and hasn't cleared
 // the crusher, and B is waiting.

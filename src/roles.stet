@@ -4,7 +4,7 @@ import net
 import settings
 import server/auth_throttle
 import server/config
-import ./lots { Machine, Malaxer }
+import ./lots { Machine, Malaxer, Stage }
 
 // Every connection begins as a visitor's, which can only ask questions.
 pub type Role = visitor | operator | station(Machine)
@@ -18,10 +18,11 @@ pub fn Role.name(self) -> Str {
 }
 
 // The station that has a lot asks to pass it on. No station has a waiting lot, so the crusher asks.
-pub fn may_request(role: Role, destination: Machine) -> Bool {
+pub fn may_request(role: Role, destination: Stage) -> Bool {
   match destination {
-    :crusher | :malaxer(_) => role is :station(:crusher)
+    :crusher | :malaxer => role is :station(:crusher)
     :decanter => role is :station(:malaxer(_))
+    :waiting | :done => false
   }
 }
 
