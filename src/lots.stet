@@ -86,6 +86,11 @@ pub fn Lot.was_granted(self, machine: Machine) -> Bool {
   }
 }
 
+// A discarded lot is dumped from where it is, so it's at work nowhere.
+pub fn Lot.is_at_work_in(self, machine: Machine) -> Bool {
+  not @is_discarded and @stage == machine.stage() and @was_granted(machine)
+}
+
 // The machine that pours this lot into that one.
 pub fn Lot.feeder_of(self, machine: Machine) -> Machine? {
   match machine {

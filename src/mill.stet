@@ -364,30 +364,33 @@ fn refuse_wrong_malaxer(name: LotName, lot: Lot, machine: Machine) {
   }
 }
 
-// A station confirms that a lot has cleared out of its own machine. The decanter has no machine to
-// hand a lot to, so its confirmation finishes the lot. A discarded lot is dumped from where it is,
-// so it's neither handed on nor finished.
+// A station confirms that a lot has cleared out of its own machine. If the lot is still at work
+// there, it has to be handed on first. The decanter has nowhere to hand it, so it finishes the lot.
 fn Mill.confirm_cleared(edit self, role: Role, name: LotName) -> Outcome {
   :station(machine) = role else fail Refusal.not_allowed
   lot = @lot(name)
-  if lot.is_discarded and not lot.was_granted(machine) { fail Refusal.discarded(name) }
-  refuse_wrong_malaxer(name, lot, machine)
-  if not lot.has_reached(machine.stage()) { fail Refusal.too_early(name, lot) }
+  refuse_unless_granted(name, lot, machine)
   if @occupant(machine) != name {
     fail Refusal.already_cleared(name, machine, lot.is_discarded)
   }
 
-  if not lot.is_discarded and machine is not :decanter and lot.stage == machine.stage() {
-    fail Refusal.not_handed_off(name, machine)
-  }
-
+  is_at_work = lot.is_at_work_in(machine)
+  if is_at_work and machine is not :decanter { fail Refusal.not_handed_off(name, machine) }
   if lot.feeder_of(machine) is some(feeder) and @occupant(feeder) == name {
     fail Refusal.still_in(name, feeder)
   }
 
-  if not lot.is_discarded and machine is :decanter { @lots.put(name, Lot { ..lot, stage: :done }) }
+  if is_at_work { @lots.put(name, Lot { ..lot, stage: :done }) }
   @set_occupant(machine, none)
   :cleared(name, lot.is_discarded)
+}
+
+// A station that has never had the lot is told why not.
+fn refuse_unless_granted(name: LotName, lot: Lot, machine: Machine) {
+  if lot.was_granted(machine) { return }
+  if lot.is_discarded { fail Refusal.discarded(name) }
+  refuse_wrong_malaxer(name, lot, machine)
+  fail Refusal.too_early(name, lot)
 }
 
 // This frees no machine, since only its station can tell when the lot has been emptied out.
