@@ -2,7 +2,6 @@
 // the order of the machines for themselves, so that a slip in the commands' table can't hide here.
 import ./lots { Lot, LotName, Machine, Malaxer, Stage }
 import ./mill { Mill }
-import ./promises
 
 table is_next(from: Stage, to: Stage) -> Bool {
   :waiting  | :crusher  => true
@@ -83,53 +82,4 @@ pub fn occupants_stay_until_gone(before: Mill, after: Mill) -> Bool {
     if before.lots.get(name) is some(was) and was.is_discarded { return true }
     after.lots.get(name) is some(lot) and machine_of(lot) != machine
   })
-}
-
-// ## What holds of the whole mill
-
-// A machine that has a lot in it never looks empty, and names that very lot. A discarded lot
-// stays at its stage after it's emptied out, so `Mill.apply` claims this of it by what was cleared.
-pub spec fn tracks_every_batch(state: Mill) -> Bool {
-  every name: LotName {
-    if state.lots.row(name) is some(lot)
-        and not lot.is_discarded
-        and machine_of(lot) is some(machine) {
-      state.occupant(machine) == name
-    }
-  }
-}
-
-// A malaxer's occupant was granted that very malaxer, even if it has moved on since.
-pub spec fn occupants_were_granted(state: Mill) -> Bool {
-  every which: Malaxer {
-    if state.occupant(:malaxer(which)) is some(name) { promises.malaxer_of(state, name) == which }
-  }
-}
-
-// One lot never occupies two malaxers.
-pub proof fn lots_are_never_split(state: Mill, name: LotName, first: Malaxer, second: Malaxer) {
-  require occupants_were_granted(state)
-  require state.occupant(:malaxer(first)) == name, state.occupant(:malaxer(second)) == name
-
-  claim first == second
-}
-
-// No occupied malaxer is missing from these, which are the ones that `MACHINES` shows.
-pub spec fn lists_every_occupied(state: Mill, malaxers: [Malaxer]) -> Bool {
-  every which: Malaxer {
-    state.occupant(:malaxer(which)) is none or malaxers.has(which)
-  }
-}
-
-// Two lots are never at work in one machine.
-pub proof fn batches_never_mix(state: Mill, first: LotName, second: LotName) {
-  require tracks_every_batch(state)
-  require not promises.is_discarded(state, first), not promises.is_discarded(state, second)
-  require state.lots.row(first)?.stage is some(:crusher | :malaxer | :decanter)
-  require state.lots.row(first)?.stage == state.lots.row(second)?.stage
-  require if state.lots.row(first)?.stage is some(:malaxer) {
-    state.lots.row(first)?.malaxer == state.lots.row(second)?.malaxer
-  }
-
-  claim first == second
 }

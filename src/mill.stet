@@ -71,18 +71,21 @@ pub Mill is saved_state.Stored {
     )
     proved require kept_exit
 
+    // These two speak of every lot, so they're proved but never run. With the two proofs below,
+    // they hold of every saved mill. Only mill.tests sets `skips_proof`, by `run_rules`, since it
+    // breaks the rules on purpose. package.stet forbids the program to.
     if not tx.skips_proof {
-      proved require if custody.tracks_every_batch(before) { custody.tracks_every_batch(after) }
-      proved require if custody.occupants_were_granted(before) {
-        custody.occupants_were_granted(after)
+      proved require if promises.tracks_every_batch(before) { promises.tracks_every_batch(after) }
+      proved require if promises.occupants_were_granted(before) {
+        promises.occupants_were_granted(after)
       }
     }
   }
 }
 
-pub proof fn new_mill_tracks_every_batch() { claim custody.tracks_every_batch(Mill {}) }
+pub proof fn new_mill_tracks_every_batch() { claim promises.tracks_every_batch(Mill {}) }
 
-pub proof fn new_mill_has_no_stray_occupant() { claim custody.occupants_were_granted(Mill {}) }
+pub proof fn new_mill_has_no_stray_occupant() { claim promises.occupants_were_granted(Mill {}) }
 
 pub const database = saved_state.Database<Mill>.new()
 
@@ -151,11 +154,51 @@ fn Mill.set_occupant(edit self, machine: Machine, take occupant: LotName?) {
 
 // This is the only way for another module to change the mill. `malaxers` are the ones that it has.
 pub fn Mill.apply(edit self, role: Role, command: Command, malaxers: [Malaxer]) -> Outcome {
+  // ### What's accepted
+
+  // Every proper request is accepted and carried out, and no other is. So a station that's told
+  // `OK granted` has that very lot in that machine.
+  claim succeeds == promises.is_proper(old self, role, command, malaxers)
+  claim if succeeds { promises.is_carried_out(self, role, command, result) }
+
+  // ### Granting a machine
+
+  // Nothing fills a machine except a handoff of that very lot to it.
+  claim every machine: Machine {
+    if @occupant(machine) is some(name) and old @occupant(machine) != name {
+      promises.asks_for(command, name, machine)
+    }
+  }
+
+  // A handoff finds its machine empty and leaves it occupied, so of two in a row, one is refused.
+  claim if succeeds and result is :granted(name, machine) {
+    old @occupant(machine) is none and @occupant(machine) == name
+  }
+
+  // Good fruit never follows moldy fruit into a machine that hasn't been emptied. A machine is
+  // granted only once its station has confirmed every lot that it ever had, discarded or not.
+  claim every earlier: LotName {
+    if succeeds
+        and result is :granted(_, machine)
+        and promises.was_granted(old self, earlier, machine) {
+      promises.was_cleared(old self, earlier, machine)
+    }
+  }
+
+  // And by then none of that earlier lot is left upstream, to be poured in on top of the next.
+  claim every earlier: LotName {
+    if promises.leaves_nothing_behind(old self, earlier) {
+      promises.leaves_nothing_behind(self, earlier)
+    }
+  }
+
+  // ### Freeing a machine
+
   // Nothing frees a machine, or changes its occupant, except its own station's confirmation about
   // that very lot.
   claim every machine: Machine {
     if old @occupant(machine) is some(name) and @occupant(machine) != name {
-      role == :station(machine) and command == :confirm_cleared(name)
+      promises.is_confirmation(role, command, name, machine)
     }
   }
 
@@ -167,10 +210,12 @@ pub fn Mill.apply(edit self, role: Role, command: Command, malaxers: [Malaxer]) 
     }
   }
 
-  // Nothing fills a machine except a handoff of that very lot to it.
-  claim every machine: Machine {
-    if @occupant(machine) is some(name) and old @occupant(machine) != name {
-      promises.asks_for(command, name, machine)
+  // ### Lots
+
+  // No lot appears unless the operator registers it.
+  claim every name: LotName {
+    if (old @lots).row(name) is none and @lots.row(name) is some(lot) {
+      role is :operator and command == :register(name, lot.grower)
     }
   }
 
@@ -197,32 +242,7 @@ pub fn Mill.apply(edit self, role: Role, command: Command, malaxers: [Malaxer]) 
     }
   }
 
-  // Good fruit never follows moldy fruit into a machine that hasn't been emptied. A machine is
-  // granted only once its station has confirmed every lot that it ever had, discarded or not.
-  claim every earlier: LotName {
-    if succeeds
-        and result is :granted(_, machine)
-        and promises.was_granted(old self, earlier, machine) {
-      promises.was_cleared(old self, earlier, machine)
-    }
-  }
-
-  // And by then none of that earlier lot is left upstream, to be poured in on top of the next.
-  claim every earlier: LotName {
-    if promises.leaves_nothing_behind(old self, earlier) {
-      promises.leaves_nothing_behind(self, earlier)
-    }
-  }
-
-  // A handoff finds its machine empty and leaves it occupied, so of two in a row, one is refused.
-  claim if succeeds and result is :granted(name, machine) {
-    old @occupant(machine) is none and @occupant(machine) == name
-  }
-
-  // The server chooses the lowest-numbered of the mill's malaxers that's open and empty.
-  claim if succeeds and command is :hand_off_to_any(_) {
-    result is :granted(_, :malaxer(chosen)) and promises.is_first_free(old self, malaxers, chosen)
-  }
+  // ### Malaxers
 
   // A lot that has been granted a malaxer keeps it for good, and is never granted a second.
   claim every name: LotName {
@@ -232,11 +252,9 @@ pub fn Mill.apply(edit self, role: Role, command: Command, malaxers: [Malaxer]) 
     }
   }
 
-  // No malaxer that `MACHINES` leaves out becomes occupied. `protocol.parse` lets no other be
-  // named.
-  claim if custody.lists_every_occupied(old self, malaxers)
-      and promises.names_only(command, malaxers) {
-    custody.lists_every_occupied(self, malaxers)
+  // The server chooses the lowest-numbered of the mill's malaxers that's open and empty.
+  claim if succeeds and command is :hand_off_to_any(_) {
+    result is :granted(_, :malaxer(chosen)) and promises.is_first_free(old self, malaxers, chosen)
   }
 
   // No malaxer takes a lot while it's closed.
@@ -253,35 +271,32 @@ pub fn Mill.apply(edit self, role: Role, command: Command, malaxers: [Malaxer]) 
     }
   }
 
-  // A station that's told `OK granted` or `already_granted` may pour, so that very lot has to be
-  // in that machine. Every saved mill tracks its batches, by `Mill.rules`.
-  claim if succeeds and result is :granted(name, machine) {
-    promises.is_in_machine(self, name, machine) and @occupant(machine) == name
+  // No malaxer that `MACHINES` leaves out becomes occupied. `protocol.parse` lets no other be
+  // named.
+  claim if promises.lists_every_occupied(old self, malaxers)
+      and promises.names_only(command, malaxers) {
+    promises.lists_every_occupied(self, malaxers)
   }
 
-  claim if custody.tracks_every_batch(old self) and fails Refusal.already_granted(name, machine) {
-    promises.is_in_machine(self, name, machine) and @occupant(machine) == name
-  }
+  // ### Refusals
 
-  // No lot appears unless the operator registers it.
-  claim every name: LotName {
-    if (old @lots).row(name) is none and @lots.row(name) is some(lot) {
-      role is :operator and command == :register(name, lot.grower)
-    }
-  }
+  // A refused command changes nothing.
+  claim if fails { identical(self, old self) }
 
-  // Every proper request is accepted and carried out, and no other is.
-  claim succeeds == promises.is_proper(old self, role, command, malaxers)
-  claim if succeeds { promises.is_carried_out(self, role, command, result) }
+  // A refusal is given only when it's true. A station that has lost a reply acts on it.
+  claim if fails Refusal(refusal) {
+    promises.is_true_refusal(old self, role, command, malaxers, refusal)
+  }
 
   // A lot that's next for an occupied machine is told which lot is in the way.
   claim if command is :hand_off(name, machine) and promises.is_due(old self, role, name, machine) {
     if old @occupant(machine) is some(occupant) { fails Refusal.occupied(machine, occupant) }
   }
 
-  // A refusal is given only when it's true. A station that has lost a reply acts on it.
-  claim if fails Refusal(refusal) {
-    promises.is_true_refusal(old self, role, command, malaxers, refusal)
+  // A station that's told `already_granted` may pour, so that very lot has to be in that machine.
+  // Every saved mill tracks its batches, by `Mill.rules`.
+  claim if promises.tracks_every_batch(old self) and fails Refusal.already_granted(name, machine) {
+    promises.is_in_machine(self, name, machine) and @occupant(machine) == name
   }
 
   // `already_granted`, `moved_on` and `already_cleared` report that a request was accepted, which
@@ -297,9 +312,6 @@ pub fn Mill.apply(edit self, role: Role, command: Command, malaxers: [Malaxer]) 
       == (promises.was_cleared(old self, name, machine)
         or (succeeds and promises.is_confirmation(role, command, name, machine)))
   }
-
-  // A refused command changes nothing.
-  claim if fails { identical(self, old self) }
 
   match command {
     :register(name, grower) => @register(role, name, grower)

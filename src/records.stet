@@ -3,9 +3,9 @@
 import io
 import server/config
 import server/saved_state
-import ./custody
 import ./lots { Malaxer }
 import ./mill { database, Mill }
+import ./promises
 
 pub fn open(folder: Path, is_new_mill: Bool) -> saved_state.OpenStore<Mill> {
   // A new mill opens only a folder that has no records, and any other only one that has a journal.
@@ -41,7 +41,7 @@ pub fn open(folder: Path, is_new_mill: Bool) -> saved_state.OpenStore<Mill> {
 // to confirm its lot.
 pub fn check_malaxers(malaxers: [Malaxer]) {
   claim last saved_state.Database<Mill>.state returned saved
-    and succeeds == custody.lists_every_occupied(saved, malaxers)
+    and succeeds == promises.lists_every_occupied(saved, malaxers)
 
   state = database.state()
   var message: LogLine = "must name every malaxer that's occupied"
