@@ -59,8 +59,9 @@ pub fn check_malaxers(malaxers: [Malaxer]) {
 // The store checks a journal for damage itself, but it would take scraps for no records at all.
 type Found = nothing | scraps | journal
 
-// The store begins a journal by writing this to state.0. It takes a file of up to
-// `max_scrap_size` bytes for a failed try at that, and begins again.
+// The store begins a journal by writing these 15 bytes to state.0. Unless they're all there, it
+// takes files of up to `max_scrap_size` bytes for a failed try at that, and begins again. The
+// store documents neither, so src/scenes/damaged_records.tests checks both.
 const empty_journal = "\n2184213496 1 \n"
 const max_scrap_size = 16
 
@@ -70,6 +71,10 @@ fn find_records(folder: Path) -> Found {
   sizes = (size_of("{folder}/state.0"), size_of("{folder}/state.1"))
   if sizes == (0, 0) { return :nothing }
   if max(sizes.0, sizes.1) > max_scrap_size { return :journal }
+
+  // A first start that's cut short just after that write has made records, which the store opens
+  // as a mill with no lots. Those bytes are written over before the server listens, so they can't
+  // be what's left of a mill that has served.
   was_begun = sizes.0 > 0 and io.read("{folder}/state.0").starts_with(empty_journal)
   if was_begun { :journal } else { :scraps }
 }
